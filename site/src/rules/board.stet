@@ -1,0 +1,115 @@
+// The cards on the album's page: the cousins' own, and the lost ones that the player has written.
+// Links aren't stored. They're worked out from the words, so they can't go stale.
+import ./family { Family }
+import ./lineage { is_complete, stays_together, tree_around }
+import ./tree { Tree }
+import ./words { Word, differs_by_one_letter, is_slip }
+
+pub type Refusal = already_here | no_neighbor
+
+pub type Board { pub readonly cousins: List<Word>, pub readonly lost: List<Word> }
+  claim @cousins.size > 0
+  // No word is on two cards.
+  claim every word in @lost { not @cousins.has(word) }
+  claim every later in 0..@lost.size {
+    every earlier in 0..later { @lost[earlier] != @lost[later] }
+  }
+
+// Lays out the given lost cards, whether or not they link up, and skips any repeats.
+pub fn Board.new(cousins: [Word], lost: [Word] = []) -> Board {
+  require cousins.size > 0
+  claim result.cousins == cousins
+
+  var board = Board { cousins, lost: [] }
+  for word in lost {
+    if not board.has(word) { board.lost.push(word) }
+  }
+
+  board
+}
+
+pub fn Board.has(self, word: Word) -> Bool { @cousins.has(word) or @lost.has(word) }
+
+pub fn Board.cards(self) -> List<Word> { @cousins + @lost }
+
+pub fn Board.refusal(self, word: Word) -> Refusal? {
+  if @has(word) { return :already_here }
+  if not @cards().any(card => is_slip(card, word)) { return :no_neighbor }
+  none
+}
+
+pub fn Board.add(edit self, word: Word) {
+  spec has_neighbor = any card in old @cards() { differs_by_one_letter(card, word) }
+  claim succeeds == (has_neighbor and not old @has(word))
+  claim if fails { identical(self, old self) } else { @lost == old @lost + [word] }
+  claim @cousins == old @cousins
+
+  if @refusal(word) is some(refusal) { fail refusal }
+  @lost.push(word)
+}
+
+// A cousin's card can't be taken away.
+pub fn Board.remove(edit self, word: Word) {
+  claim @cousins == old @cousins and not @lost.has(word)
+  claim every other in old @lost { other == word or @lost.has(other) }
+
+  at = @lost.find(word) else return
+  _ = @lost.remove(at)
+}
+
+// One tree for each group of cards that are joined, in the order of their first cousins.
+pub fn Board.trees(self) -> List<Tree> {
+  claim every word in @cards() {
+    any tree in result { tree.has(word) }
+  }
+
+  cards = @cards()
+  var trees = List<Tree>()
+  for word in cards {
+    if not trees.any(tree => tree.has(word)) { trees.push(tree_around(word, @cousins, cards)) }
+  }
+
+  trees
+}
+
+// The finished tree, once every card is a part of it.
+pub fn Board.family(self) -> Family? {
+  claim if result is some(family) {
+    family.cousins == @cousins and uses_every_card(family.tree, self)
+  }
+
+  // If there's any way at all to make the cards into one tree, they count as finished.
+  claim every solution: Tree {
+    if uses_every_card(solution, self) { result is not none }
+  }
+
+  cards = @cards()
+  tree = tree_around(@cousins[0], @cousins, cards)
+  prove every solution: Tree {
+    if uses_every_card(solution, self) {
+      every word in cards { tree.has(word) }
+    }
+  } by {
+    reaches_every_card(self, solution, tree)
+  }
+
+  if not cards.all(word => tree.has(word)) { return none }
+  Family.of(@cousins, tree)
+}
+
+spec fn uses_every_card(tree: Tree, board: Board) -> Bool {
+  (every word in board.cards() { tree.has(word) })
+    and (every card in tree.cards { board.has(card.word) })
+}
+
+proof fn reaches_every_card(board: Board, solution: Tree, tree: Tree) {
+  require uses_every_card(solution, board)
+  require tree.has(board.cousins[0]) and is_complete(tree, board.cards())
+  claim every word in board.cards() { tree.has(word) }
+
+  prove every at in 0..solution.cards.size {
+    tree.has(solution.cards[at].word) == tree.has(solution.root())
+  } by {
+    stays_together(solution, at, tree, board.cards())
+  }
+}

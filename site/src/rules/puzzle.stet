@@ -1,0 +1,55 @@
+// A set of cousins that can be joined, along with the tree that sets their target.
+import ./family { Family }
+import ./solver { smallest_family }
+import ./words { Word }
+
+pub const fewest_cousins = 3
+
+// The search takes three times as long for each cousin, and the album has six portraits.
+pub const most_cousins = 6
+
+pub type Problem = wrong_count | unknown(Text) | repeated(Word) | unjoinable | nothing_lost
+
+// The target isn't kept as a number. It's counted from this tree each time that it's shown.
+pub type Puzzle { pub readonly solution: Family }
+  claim fewest_cousins <= @solution.cousins.size <= most_cousins
+
+pub fn Puzzle.cousins(self) -> read List<Word> { @solution.cousins }
+
+pub fn Puzzle.target(self) -> Int { @solution.score() }
+
+// Names the puzzle in saved games and in links.
+pub fn Puzzle.key(self) -> Text { @cousins().map(word => word.text).join("-") }
+
+// The cousins' words may have spaces, commas or hyphens between them.
+pub fn Puzzle.read(text: Str) -> Puzzle {
+  cousins = read_cousins(text)
+  if not fewest_cousins <= cousins.size <= most_cousins { fail Problem.wrong_count }
+
+  // Cousins with rare words of their own may be out of reach of the everyday ones.
+  solution = smallest_family(cousins, words.everyday())
+    else smallest_family(cousins, words.all())
+    else fail Problem.unjoinable
+  if solution.score() == 0 { fail Problem.nothing_lost }
+  Puzzle { solution }
+}
+
+fn read_cousins(text: Str) -> List<Word> {
+  var cousins = List<Word>()
+  spaced = text.replace("-", " ").replace(",", " ")
+  for spelling in spaced.words() {
+    word = words.find(spelling) else fail Problem.unknown(spelling.upper_ascii())
+    if cousins.has(word) { fail Problem.repeated(word) }
+    cousins.push(word)
+  }
+
+  cousins
+}
+
+// A tree that beats the target with the help of rare words, if there is one.
+pub fn Puzzle.rare_solution(self) -> Family? {
+  claim if result is some(family) { family.cousins == @cousins() and family.score() < @target() }
+
+  family = try smallest_family(@cousins(), words.all())
+  if family.score() < @target() { family } else { none }
+}
