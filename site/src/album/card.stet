@@ -1,0 +1,59 @@
+// One recipe card, drawn around its own middle.
+import ../rules/words { Word }
+import ./cousins { Cousin }
+import ./layout { Spot, card_height, card_width }
+import ./lettering { Handwriting }
+import ./quirks { wobble }
+
+// How far below the card's middle its word is written.
+pub const word_y = 11.0
+
+pub view Card(spot: Spot, owner: Cousin?) {
+  <g
+    class="card-spot"
+    data-word={spot.word.text}
+    style.translate="{spot.at.x}px {spot.at.y}px"
+    style.rotate="{wobble(spot.word, 30) * 2.6}deg"
+  >
+    match owner {
+      some(cousin) => <CousinCard word={spot.word} cousin={cousin}/>
+      none => <LostCard word={spot.word}/>
+    }
+  </g>
+}
+
+view CousinCard(word: Word, cousin: Cousin) {
+  <g class="kept" role="img" aria-label="{cousin.first_name}'s card, {word.text}">
+    <Paper/>
+    <path class="heading-rule" d="M-74-17H74"/>
+    <path class="rules" d="M-74 6H74M-74 29H74"/>
+    <text class="heading" x="66" y="-23" text-anchor="end">"Cousin {cousin.first_name}"</text>
+    <g transform="translate(0 {word_y})" style.color={cousin.ink}>
+      <Handwriting word={word} slant={cousin.slant}/>
+    </g>
+  </g>
+}
+
+view LostCard(word: Word) {
+  <g class="lost" role="img" aria-label="Lost card, {word.text}">
+    <Paper/>
+    <path class="rules" d="M-74-17H74M-74 29H74"/>
+    <text class="heading" x="0" y="-23" text-anchor="middle">"a lost card"</text>
+    <g transform="translate(0 {word_y})"><Handwriting word={word} slant={-6.0}/></g>
+    <path class="tape" d="M-86-30l30-22 2 4 4 1 1 4 4 2-30 22-2-4-4-1-1-4z"/>
+  </g>
+}
+
+view Paper() {
+  (left, top) = (-card_width / 2.0, -card_height / 2.0)
+
+  <rect
+    class="shadow"
+    x={left + 1.0}
+    y={top + 3.0}
+    width={card_width + 2.0}
+    height={card_height + 1.0}
+    rx="5"
+  />
+  <rect class="paper" x={left} y={top} width={card_width} height={card_height} rx="3"/>
+}
