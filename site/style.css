@@ -49,6 +49,9 @@ body { background: none; }
   background: linear-gradient(270deg, #5c3a164d, #5c3a1610 14px, transparent 40px), var(--background);
 }
 
+h1 { margin: 0 0 0.3rem; font-size: 1.6rem; letter-spacing: -0.01em; }
+header p { margin: 0; line-height: 1.35; }
+
 .tree-page {
   display: flex;
   flex-direction: column;

@@ -1,19 +1,33 @@
 import ./album/album { Album }
-import ./rules/puzzle { Puzzle }
-import ./rules/recipes { recipes }
-
-var puzzle = Puzzle.read(recipes[0].key) catch _ { panic("the first recipe is a puzzle") }
+import ./desk { CardForm, RecipeNote, Tally }
+import ./game
 
 view Page() {
+  var typed = ""
+
   <main class="book light">
-    <section class="notes-page"><h1>"Grandmother’s Recipe Card"</h1></section>
-    <section class="tree-page">
+    <div class="notes-page">
+      <header>
+        <h1>"Grandmother’s Recipe Card"</h1>
+        <p>
+          "Each cousin swears by a different word. Somebody slipped, one letter at a time. "
+          "Join them all with as few lost cards as you can."
+        </p>
+      </header>
+      <RecipeNote/>
+      <CardForm typed={edit @typed}/>
+      <Tally/>
+    </div>
+    <div class="tree-page">
       <Album
-        label="The family tree"
-        cousins={@puzzle.cousins()}
-        trees={[@puzzle.solution.tree]}
+        label="Your family tree"
+        cousins={game.board.cousins}
+        trees={game.trees}
         format={:wide}
+        linked_to={game.candidate(@typed)}
+        can_remove={true}
+        on.remove={game.remove_card(value)}
       />
-    </section>
+    </div>
   </main>
 }

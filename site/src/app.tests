@@ -1,7 +1,64 @@
 import test_tabs { css, open_tab }
+import ./playing { has_links, notice, tally, write }
 
-test "the album draws a card for each word, and a link for each slip" with test_tabs {
+with test_tabs
+
+test "the page opens on the five cousins, three of them already joined" {
   tab = open_tab("/")
-  expect tab.count(css("[data-word]")) == 7 and tab.count(css("[data-link]")) == 6
+  expect tab.count(css("[data-word]")) == 5 and has_links(tab, "SALT-MALT SALT-SILT")
   expect tab.attribute(css("[data-word=MINT] [role=img]"), "aria-label") == "Dev's card, MINT"
+  expect tally(tab) == "0 2 3"
+}
+
+test "two cards join the cousins, and the top one fills the gap in the recipe" {
+  tab = open_tab("/")
+  write(tab, "mink")
+  expect notice(tab) == "MINK is one slip from MILK and MINT. That joins 2 branches!"
+  expect tally(tab) == "1 2 2" and tab.value("Write a lost card") == ""
+  expect tab.count(css(".recipe strong")) == 0
+  write(tab, "Silk")
+  expect has_links(tab, "SILK-MILK MILK-MINK MINK-MINT SILK-SILT SILT-SALT SALT-MALT")
+  expect tally(tab) == "2 2 1" and tab.texts(css(".recipe strong")) == ["SILK"]
+}
+
+test "a shared card counts once, and makes no loop" {
+  tab = open_tab("/")
+  write(tab, "milt")
+  expect notice(tab) == "MILT is one slip from MALT, MILK, MINT and SILT. That joins 3 branches!"
+  expect tally(tab) == "1 2 1"
+  expect has_links(tab, "MILT-MALT MILT-MILK MILT-MINT MILT-SILT MALT-SALT")
+}
+
+test "a card that's refused says why, and stays in the field" {
+  (typed, reason) = each(
+    ("", "Every card has a word of four letters."),
+    ("malts", "Every card has a word of four letters."),
+    ("mxlt", "MXLT isn’t in Grandmother’s dictionary."),
+    ("salt", "SALT is in the album already. One card can serve many cousins."),
+    ("pink", "PINK isn’t one slip from any card. It’s 2 letters from MILK."),
+  )
+  tab = open_tab("/")
+  tab.type("Write a lost card", typed)
+  tab.click("Paste it in")
+  expect notice(tab) == reason and tally(tab) == "0 2 3"
+  expect tab.value("Write a lost card") == typed and tab.is_focused("Write a lost card")
+}
+
+test "the cards that a word would link to light up as it's typed" {
+  tab = open_tab("/")
+  tab.type("Write a lost card", "mink")
+  expect tab.count(css(".lit")) == 2
+  expect tab.count(css(".lit[data-word=MILK], .lit[data-word=MINT]")) == 2
+  tab.type("Write a lost card", each("min", "salt"))
+  expect tab.count(css(".lit")) == 0
+}
+
+test "a lost card can be taken out by the mouse or the keyboard, but a cousin's can't" {
+  tab = open_tab("/")
+  write(tab, "mink silk")
+  expect tab.count(css(".remove")) == 2
+  tab.click("Remove MINK")
+  expect tally(tab) == "1 2 2" and notice(tab) == "MINK is back in the tin."
+  tab.press_in("Remove SILK", each("enter", "space"))
+  expect tally(tab) == "0 2 3" and has_links(tab, "SALT-MALT SALT-SILT")
 }

@@ -1,11 +1,20 @@
 // A page of the family album, with its cards and the links between them.
 import ../rules/tree { Tree }
-import ../rules/words { Word }
-import ./card { Card }
+import ../rules/words { Word, is_slip }
+import ./card { Card, RemoveButton }
 import ./cousins { owner_of }
 import ./layout { Format, Link, card_height, lay_out }
 
-pub view Album(label: Str, cousins: [Word], trees: [Tree], format: Format) {
+// The cards that are one slip from `linked_to` light up.
+pub view Album(
+  label: Str,
+  cousins: [Word],
+  trees: [Tree],
+  format: Format,
+  linked_to: Word? = none,
+  can_remove: Bool = false,
+  on.remove: Word,
+) {
   live sheet = lay_out(trees, format)
 
   <svg class="album" viewBox="0 0 {@sheet.width} {@sheet.height}" role="group" aria-label={label}>
@@ -20,7 +29,16 @@ pub view Album(label: Str, cousins: [Word], trees: [Tree], format: Format) {
       }
       // A card only glides if it keeps its place among the elements, so they're in a fixed order.
       for spot in @sheet.spots.sorted_by(it => it.word.text[..]) key spot.word.text {
-        <Card spot={spot} owner={owner_of(spot.word, cousins)}/>
+        owner = owner_of(spot.word, cousins)
+        <Card
+          spot={spot}
+          owner={owner}
+          is_lit={linked_to is some(word) and is_slip(word, spot.word)}
+        >
+          if can_remove and owner is none {
+            <RemoveButton word={spot.word} on.press={on.remove(spot.word)}/>
+          }
+        </Card>
       }
     </g>
   </svg>

@@ -11,6 +11,15 @@
 .lost .heading { fill: #6d5028; }
 .tape { fill: #fff6d6; fill-opacity: 0.62; stroke: #bfa66f; stroke-opacity: 0.45; }
 
+.lit .paper { stroke: var(--green-ink); stroke-width: 4; }
+
+.remove { cursor: pointer; outline: none; }
+.reach { fill: transparent; }
+.knob { fill: #fffaee; stroke: #a48650; }
+.remove path { stroke: #6d5028; stroke-width: 1.8; stroke-linecap: round; }
+.remove:is(:hover, :focus-visible) .knob { fill: var(--red-pencil); stroke: #35251a; stroke-width: 2; }
+.remove:is(:hover, :focus-visible) path { stroke: white; }
+
 @keyframes drop {
   from { scale: 1.35; opacity: 0; }
 }

@@ -8,9 +8,10 @@ import ./quirks { wobble }
 // How far below the card's middle its word is written.
 pub const word_y = 11.0
 
-pub view Card(spot: Spot, owner: Cousin?) {
+pub view Card(spot: Spot, owner: Cousin?, is_lit: Bool, children: view()) {
   <g
     class="card-spot"
+    class.lit={is_lit}
     data-word={spot.word.text}
     style.translate="{spot.at.x}px {spot.at.y}px"
     style.rotate="{wobble(spot.word, 30) * 2.6}deg"
@@ -19,6 +20,24 @@ pub view Card(spot: Spot, owner: Cousin?) {
       some(cousin) => <CousinCard word={spot.word} cousin={cousin}/>
       none => <LostCard word={spot.word}/>
     }
+    children()
+  </g>
+}
+
+pub view RemoveButton(word: Word, on.press) {
+  <g
+    class="remove"
+    transform="translate(70 -38)"
+    role="button"
+    tabindex="0"
+    aria-label="Remove {word.text}"
+    on.click={on.press()}
+    on.keydown.enter.prevent={on.press()}
+    on.keydown.space.prevent={on.press()}
+  >
+    <circle class="reach" r="26"/>
+    <circle class="knob" r="11"/>
+    <path d="M-4-4l8 8M4-4l-8 8"/>
   </g>
 }
 

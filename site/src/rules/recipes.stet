@@ -1,7 +1,7 @@
 // The recipes in Grandmother's tin, from the easiest to the hardest.
 
 // `before` and `after` are the words on each side of the ingredient that the cousins disagree on.
-pub data Recipe { title: Str, key: Str, before: Str, after: Str }
+pub data Recipe { title: Text, key: Text, before: Text, after: Text }
 
 pub const recipes: List<Recipe> = [
   Recipe {

@@ -1,0 +1,52 @@
+// The album's left page, where the player reads the recipe and writes the lost cards.
+import ./game
+
+pub view RecipeNote() {
+  <section class="recipe" aria-label="The recipe">
+    <h2>{game.recipe.title}</h2>
+    <p>
+      "{game.recipe.before} "
+      match game.family {
+        some(family) => <strong>{family.tree.root().text}</strong>
+        none => <span class="blot" role="img" aria-label="an unreadable word">"????"</span>
+      }
+      " {game.recipe.after}"
+    </p>
+  </section>
+}
+
+pub view CardForm(edit typed: Text) {
+  fn submit() {
+    if game.write_card(@typed) { @typed = "" }
+    Window.focus("word")
+  }
+
+  <form class="card-form" on.submit={submit()}>
+    <label for="word">"Write a lost card"</label>
+    <input
+      id="word"
+      value={edit @typed}
+      placeholder="····"
+      autocomplete="off"
+      autocapitalize="characters"
+      spellcheck="false"
+      aria-describedby="notice"
+    />
+    <button class="primary">"Paste it in"</button>
+    <p id="notice" role="status" class.mistake={game.notice.is_mistake}>
+      if game.notice.text.is_empty() {
+        "Type a word that’s one letter away from any card."
+      } else {
+        {game.notice.text}
+      }
+    </p>
+  </form>
+}
+
+pub view Tally() {
+  <dl class="tally">
+    <div><dt>"Lost cards"</dt><dd>{game.board.lost.size}</dd></div>
+    <div><dt>"Target"</dt><dd>{game.puzzle.target()}</dd></div>
+    <div><dt>"Branches"</dt><dd>{game.trees.size}</dd></div>
+  </dl>
+}

@@ -1,0 +1,21 @@
+// Steps and readings that the page tests share.
+import test_tabs { BrowserTab, css }
+
+pub fn write(tab: BrowserTab, spellings: Str) {
+  for spelling in spellings.words() {
+    tab.type("Write a lost card", spelling)
+    tab.press("enter")
+  }
+}
+
+pub fn notice(tab: BrowserTab) -> Text { tab.texts(css("#notice")).join("") }
+
+// Lost cards, target and branches.
+pub fn tally(tab: BrowserTab) -> Text { tab.texts(css(".tally dd")).join(" ") }
+
+// True if the album shows just these links, which are written as "MALT-SALT SALT-SILT".
+pub fn has_links(tab: BrowserTab, links: Str) -> Bool {
+  expected = links.words().list()
+  tab.count(css("[data-link]")) == expected.size
+    and expected.all(link => tab.count(css("[data-link={link}]")) == 1)
+}

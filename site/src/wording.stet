@@ -1,0 +1,35 @@
+// The sentences that depend on the state of the game.
+import ./rules/board { Board, Refusal }
+import ./rules/words { Word, distance, is_slip, word_size }
+
+// Such as "MALT, MILK and MINT".
+pub fn listed(found: [Word]) -> Text {
+  texts = found.map(word => word.text)
+  if texts.size < 2 { return texts.join("") }
+  "{texts[..texts.size - 1].join(", ")} and {texts[texts.size - 1]}"
+}
+
+pub fn lost_cards(count: Int) -> Text { count.with_noun("lost card", "lost cards") }
+
+pub fn not_a_word(typed: Str) -> Text {
+  text = typed.trim().upper_ascii()
+  if text.char_count() != word_size { return "Every card has a word of four letters." }
+  "{text} isn’t in Grandmother’s dictionary."
+}
+
+pub fn refused(word: Word, refusal: Refusal, board: Board) -> Text {
+  match refusal {
+    :already_here => "{word.text} is in the album already. One card can serve many cousins."
+    :no_neighbor => {
+      nearest = board.cards().min_by(card => distance(card, word)) else panic("there are cousins")
+      "{word.text} isn’t one slip from any card. It’s {distance(nearest, word)} letters from {nearest.text}."
+    }
+  }
+}
+
+pub fn added(word: Word, before: Board) -> Text {
+  neighbors = before.cards().filter(card => is_slip(card, word))
+  branches = before.trees().count(tree => neighbors.any(card => tree.has(card)))
+  joins = if branches > 1 { " That joins {branches} branches!" } else { "" }
+  "{word.text} is one slip from {listed(neighbors)}.{joins}"
+}
