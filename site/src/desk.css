@@ -54,3 +54,6 @@
 .tally div { display: flex; flex: 1; flex-direction: column-reverse; text-align: center; }
 .tally dt { color: var(--muted-foreground); font-size: 0.9rem; }
 .tally dd { margin: 0; font-size: 1.8rem; font-weight: bold; line-height: 1.1; }
+
+.tools { display: flex; flex-wrap: wrap; gap: 0.4rem; }
+.tools button { flex: 1 1 auto; }

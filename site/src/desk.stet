@@ -1,4 +1,5 @@
 // The album's left page, where the player reads the recipe and writes the lost cards.
+import icons { Icon }
 import ./game
 
 pub view RecipeNote() {
@@ -48,5 +49,25 @@ pub view Tally() {
     <div><dt>"Lost cards"</dt><dd>{game.board.lost.size}</dd></div>
     <div><dt>"Target"</dt><dd>{game.puzzle.target()}</dd></div>
     <div><dt>"Branches"</dt><dd>{game.trees.size}</dd></div>
+    <div>
+      <dt>"Your best"</dt>
+      <dd>
+        if game.best is some(best) { {best.score()} } else { "–" }
+      </dd>
+    </div>
   </dl>
+}
+
+pub view Tools() {
+  <div class="tools">
+    <button disabled={not game.can_undo} on.click={game.undo_move()}>
+      <Icon name={icons.undo_2}/>"Undo"
+    </button>
+    <button disabled={game.board.lost.is_empty()} on.click={game.start_over()}>
+      <Icon name={icons.eraser}/>"Start over"
+    </button>
+    if game.best is some(best) and game.family?.score() != best.score() {
+      <button on.click={game.restore_best()}><Icon name={icons.bookmark}/>"Back to my best"</button>
+    }
+  </div>
 }

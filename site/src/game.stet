@@ -1,17 +1,27 @@
 // The game in progress, and everything that the player can do to it.
+import storage
+import extra/undo
 import ./rules/board { Board }
 import ./rules/puzzle { Puzzle }
 import ./rules/recipes { recipe_for, recipes }
 import ./rules/words { Word }
 import ./wording
+import ./rules/progress { Attempt, Progress }
 
 pub data Notice { text: Text = "", is_mistake: Bool = false }
 
 pub var puzzle = Puzzle.read(recipes[0].key) catch _ { panic("the first recipe is a puzzle") }
-pub var board = Board(@puzzle.cousins())
 pub var notice = Notice {}
+var history = undo.History<Board>.new()
+
+// After another tab has played, an undo here would wipe out its cards.
+live saved = storage.slot("recipe-card", Progress {}, on.outside_change: forget_moves())
 
 pub live recipe = recipe_for(@puzzle.key())
+live attempt = @saved.value.attempt(@puzzle.key())
+pub live board = @attempt.board(@puzzle.cousins())
+pub live best = @attempt.best_family(@puzzle.cousins())
+pub live can_undo = @history.can_undo()
 pub live trees = @board.trees()
 pub live family = @board.family()
 
@@ -36,9 +46,38 @@ pub fn remove_card(word: Word) {
   play(next, "{word.text} is back in the tin.")
 }
 
+pub fn start_over() {
+  play(Board(@board.cousins), "A clean page. Undo brings the cards back.")
+}
+
+pub fn restore_best() {
+  best_family = @best else return
+  play(
+    Board(@board.cousins, lost: best_family.lost_cards()),
+    "Your best tree is back in the album.",
+  )
+}
+
+pub fn undo_move() {
+  var earlier = copy @board
+  if @history.undo(edit earlier) { save(earlier, "Undone.") }
+}
+
 fn play(next: Board, report: Str) {
+  if next == @board { return }
+  @history.record(@board)
+  save(next, report)
+}
+
+fn save(next: Board, report: Str) {
+  key = @puzzle.key()
+  @saved.change(it => it.attempts.get_or_insert(key, Attempt {}).record(next))
   @notice = Notice { text: report }
-  @board = next
+}
+
+fn forget_moves() {
+  @history.clear()
+  @notice = Notice {}
 }
 
 fn refuse(reason: Str) -> Bool {

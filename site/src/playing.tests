@@ -11,7 +11,9 @@ pub fn write(tab: BrowserTab, spellings: Str) {
 pub fn notice(tab: BrowserTab) -> Text { tab.texts(css("#notice")).join("") }
 
 // Lost cards, target and branches.
-pub fn tally(tab: BrowserTab) -> Text { tab.texts(css(".tally dd")).join(" ") }
+pub fn tally(tab: BrowserTab) -> Text { tab.texts(css(".tally dd"))[..3].join(" ") }
+
+pub fn best(tab: BrowserTab) -> Text { tab.texts(css(".tally dd"))[3] }
 
 // True if the album shows just these links, which are written as "MALT-SALT SALT-SILT".
 pub fn has_links(tab: BrowserTab, links: Str) -> Bool {

@@ -1,0 +1,52 @@
+import test_tabs { open_tab }
+import ./playing { best, has_links, notice, tally, write }
+
+with test_tabs
+
+test "undo takes back cards, removals and starting over, one at a time" {
+  tab = open_tab("/")
+  expect tab.is_disabled("Undo") and tab.is_disabled("Start over")
+  write(tab, "mink oops pink")
+  tab.click("Remove MINK")
+  tab.click("Start over")
+  expect tally(tab) == "0 2 3"
+  for expected in ["1 2 4", "2 2 2", "1 2 2", "0 2 3"] {
+    tab.click("Undo")
+    expect tally(tab) == expected
+  }
+
+  expect tab.is_disabled("Undo")
+}
+
+test "the cards and the best tree outlast a reload" {
+  tab = open_tab("/")
+  expect best(tab) == "–"
+  write(tab, "mink silk")
+  expect best(tab) == "2" and not tab.is_visible("Back to my best")
+  tab.click("Start over")
+  write(tab, "hint")
+  tab.reload()
+  expect has_links(tab, "SALT-MALT SALT-SILT HINT-MINT") and best(tab) == "2"
+  tab.click("Back to my best")
+  expect tally(tab) == "2 2 1" and notice(tab) == "Your best tree is back in the album."
+}
+
+test "two tabs share one album, and neither can undo the other's cards" {
+  (first, second) = (open_tab("/"), open_tab("/"))
+  write(first, "mink")
+  write(second, "silk")
+  expect tally(first) == "2 2 1" and tally(second) == "2 2 1"
+  expect first.is_disabled("Undo") and not second.is_disabled("Undo")
+}
+
+test "the game goes on when storage is damaged or full" {
+  tab = open_tab("/")
+  if each(true, false) {
+    tab.store(:local, "recipe-card", "[not json")
+  } else {
+    tab.set_storage_full(true)
+  }
+
+  write(tab, "mink silk")
+  expect tally(tab) == "2 2 1"
+}

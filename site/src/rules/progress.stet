@@ -1,0 +1,31 @@
+// What's kept between visits. Only words are saved, and no scores, so whatever is read back has to
+// pass the same rules as the cards that are typed.
+import json { Json }
+import ./board { Board }
+import ./family { Family }
+import ./words { Word }
+
+pub data Attempt { lost: List<Text> = [], best: List<Text> = [] }
+Attempt is Json
+
+// There's an attempt for each puzzle that has been played, under the puzzle's key.
+pub data Progress { attempts: Map<Text, Attempt> = Map() }
+Progress is Json
+
+pub fn Attempt.board(self, cousins: [Word]) -> Board { Board(cousins, lost: known_words(@lost)) }
+
+// The smallest tree that the player has finished.
+pub fn Attempt.best_family(self, cousins: [Word]) -> Family? {
+  Board(cousins, lost: known_words(@best)).family()
+}
+
+pub fn Attempt.record(edit self, board: Board) {
+  @lost = board.lost.map(word => word.text)
+  family = board.family() else return
+  if @best_family(board.cousins) is some(best) and best.score() <= family.score() { return }
+  @best = @lost
+}
+
+pub fn Progress.attempt(self, key: Str) -> Attempt { @attempts.get(key) else Attempt {} }
+
+fn known_words(spellings: [Text]) -> List<Word> { spellings.filter_map(text => words.find(text)) }
