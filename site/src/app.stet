@@ -1,5 +1,5 @@
 import ./album/album { Album }
-import ./desk { CardForm, RecipeNote, Tally, Tools }
+import ./desk { CardForm, RecipeNote, Tally, Tools, Verdict }
 import ./game
 
 view Page() {
@@ -17,6 +17,7 @@ view Page() {
       <RecipeNote/>
       <CardForm typed={edit @typed}/>
       <Tally/>
+      <Verdict/>
       <Tools/>
     </div>
     <div class="tree-page">

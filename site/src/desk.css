@@ -57,3 +57,6 @@
 
 .tools { display: flex; flex-wrap: wrap; gap: 0.4rem; }
 .tools button { flex: 1 1 auto; }
+
+.verdict { display: flex; align-items: center; gap: 0.7rem; }
+.verdict p { flex: 1; margin: 0; line-height: 1.3; }

@@ -1,6 +1,7 @@
 // The album's left page, where the player reads the recipe and writes the lost cards.
 import icons { Icon }
 import ./game
+import ./wording
 
 pub view RecipeNote() {
   <section class="recipe" aria-label="The recipe">
@@ -58,8 +59,18 @@ pub view Tally() {
   </dl>
 }
 
+pub view Verdict() {
+  if not game.spare.is_empty() {
+    <section class="verdict">
+      <p>{wording.spare(game.spare)}</p>
+      <button on.click={game.tidy_up()}>"Tidy up"</button>
+    </section>
+  }
+}
+
 pub view Tools() {
   <div class="tools">
+    <button on.click={game.give_hint()}><Icon name={icons.lightbulb}/>"Hint"</button>
     <button disabled={not game.can_undo} on.click={game.undo_move()}>
       <Icon name={icons.undo_2}/>"Undo"
     </button>

@@ -1,6 +1,7 @@
 // The game in progress, and everything that the player can do to it.
 import storage
 import extra/undo
+import ./rules/advice { Hint, hint_for, spare_cards }
 import ./rules/board { Board }
 import ./rules/puzzle { Puzzle }
 import ./rules/recipes { recipe_for, recipes }
@@ -12,6 +13,7 @@ pub data Notice { text: Text = "", is_mistake: Bool = false }
 
 pub var puzzle = Puzzle.read(recipes[0].key) catch _ { panic("the first recipe is a puzzle") }
 pub var notice = Notice {}
+var last_hint: Hint? = none
 var history = undo.History<Board>.new()
 
 // After another tab has played, an undo here would wipe out its cards.
@@ -24,6 +26,7 @@ pub live best = @attempt.best_family(@puzzle.cousins())
 pub live can_undo = @history.can_undo()
 pub live trees = @board.trees()
 pub live family = @board.family()
+pub live spare = spare_cards(@board)
 
 // The word that's being typed, if it could become a card.
 pub fn candidate(typed: Str) -> Word? {
@@ -44,6 +47,18 @@ pub fn remove_card(word: Word) {
   var next = copy @board
   next.remove(word)
   play(next, "{word.text} is back in the tin.")
+}
+
+pub fn tidy_up() {
+  kept = @board.lost.filter(word => not @spare.has(word))
+  play(Board(@board.cousins, lost: kept), "Tidied away: {wording.listed(@spare)}.")
+}
+
+// A hint leaves a letter to guess, until it's asked for a second time.
+pub fn give_hint() {
+  hint = hint_for(@puzzle, @board)
+  @notice = Notice { text: wording.hinted(hint, @last_hint == hint) }
+  @last_hint = hint
 }
 
 pub fn start_over() {
@@ -73,11 +88,13 @@ fn save(next: Board, report: Str) {
   key = @puzzle.key()
   @saved.change(it => it.attempts.get_or_insert(key, Attempt {}).record(next))
   @notice = Notice { text: report }
+  @last_hint = none
 }
 
 fn forget_moves() {
   @history.clear()
   @notice = Notice {}
+  @last_hint = none
 }
 
 fn refuse(reason: Str) -> Bool {

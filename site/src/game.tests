@@ -1,4 +1,4 @@
-import test_tabs { open_tab }
+import test_tabs { css, open_tab }
 import ./playing { best, has_links, notice, tally, write }
 
 with test_tabs
@@ -49,4 +49,31 @@ test "the game goes on when storage is damaged or full" {
 
   write(tab, "mink silk")
   expect tally(tab) == "2 2 1"
+}
+
+test "a hint gives a gap first and then the word, and starts afresh after a move" {
+  tab = open_tab("/")
+  write(tab, "silk")
+  tab.click("Hint")
+  expect notice(tab) == "Look again at MILK. What about MI_K? Ask again for the word."
+  tab.click("Hint")
+  expect notice(tab) == "Try MINK, which is one slip from MILK."
+  write(tab, "mink")
+  tab.click("Hint")
+  expect notice(tab) == "No everyday word would make this tree any smaller."
+  tab.click("Undo")
+  tab.click("Hint")
+  expect notice(tab).contains("MI_K")
+}
+
+test "spare cards count until they're tidied away" {
+  tab = open_tab("/")
+  write(tab, "mink pink")
+  expect not tab.is_visible("Tidy up")
+  write(tab, "silk hint")
+  expect tab.texts(css(".verdict p"))
+    == ["The cousins are all joined, and would be without PINK and HINT."]
+  expect tally(tab) == "4 2 1" and best(tab) == "3"
+  tab.click("Tidy up")
+  expect tally(tab) == "2 2 1" and best(tab) == "2" and not tab.is_visible("Tidy up")
 }

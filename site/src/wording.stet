@@ -1,4 +1,5 @@
 // The sentences that depend on the state of the game.
+import ./rules/advice { Hint }
 import ./rules/board { Board, Refusal }
 import ./rules/words { Word, distance, is_slip, word_size }
 
@@ -32,4 +33,18 @@ pub fn added(word: Word, before: Board) -> Text {
   branches = before.trees().count(tree => neighbors.any(card => tree.has(card)))
   joins = if branches > 1 { " That joins {branches} branches!" } else { "" }
   "{word.text} is one slip from {listed(neighbors)}.{joins}"
+}
+
+pub fn hinted(hint: Hint, gives_answer: Bool) -> Text {
+  match hint {
+    :write(clue) if gives_answer =>
+      "Try {clue.answer.text}, which is one slip from {clue.from.text}."
+    :write(clue) => "Look again at {clue.from.text}. What about {clue.from.with_gap(clue.place)}? Ask again for the word."
+    :tidy_up => "You have every card that you need, and some to spare."
+    :nothing_better => "No everyday word would make this tree any smaller."
+  }
+}
+
+pub fn spare(cards: [Word]) -> Text {
+  "The cousins are all joined, and would be without {listed(cards)}."
 }
