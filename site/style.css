@@ -46,7 +46,7 @@ body { background: none; }
   padding: 1.2rem 1.7rem 1.2rem 1.4rem;
   overflow-y: auto;
   border-radius: 5px 0 0 5px;
-  background: linear-gradient(270deg, #5c3a164d, #5c3a1610 14px, transparent 40px), var(--background);
+  background: linear-gradient(270deg, #5c3a164d, #5c3a1610 14px, transparent 40px), url(./grain.svg), var(--background);
 }
 
 h1 { margin: 0 0 0.3rem; font-size: 1.6rem; letter-spacing: -0.01em; }
@@ -59,6 +59,7 @@ header p { margin: 0; line-height: 1.35; }
   border-radius: 0 5px 5px 0;
   background:
     linear-gradient(90deg, #5c3a1659, #5c3a1614 16px, transparent 50px),
+    url(./grain.svg),
     radial-gradient(ellipse at center, #f1e3c3 55%, #dfc795);
 }
 

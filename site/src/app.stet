@@ -1,4 +1,5 @@
 import ./album/album { Album }
+import ./album/stains { PageMarks }
 import ./desk { CardForm, RecipeNote, Tally, Tools, Verdict }
 import ./game
 
@@ -21,6 +22,7 @@ view Page() {
       <Tools/>
     </div>
     <div class="tree-page">
+      <PageMarks seed={game.board.cousins[0]}/>
       <Album
         label="Your family tree"
         cousins={game.board.cousins}

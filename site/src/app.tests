@@ -62,3 +62,14 @@ test "a lost card can be taken out by the mouse or the keyboard, but a cousin's 
   tab.press_in("Remove SILK", each("enter", "space"))
   expect tally(tab) == "0 2 3" and has_links(tab, "SALT-MALT SALT-SILT")
 }
+
+test "each link is annotated with its slip, which is stained on one card and ringed on the other" {
+  tab = open_tab("/")
+  write(tab, "mink silk")
+  expect tab.texts(css("[data-link=MILK-MINK] .change")) == ["L to N"]
+  expect tab.texts(css("[data-link=SILT-SALT] .change")) == ["I to A"]
+  expect tab.attribute(css("[data-word=MILK] [data-stain]"), "data-stain") == "2"
+  expect tab.attribute(css("[data-word=MINK] [data-ring]"), "data-ring") == "2"
+  expect tab.count(css("[data-word=SILK] [data-stain]")) == 2
+  expect tab.count(css("[data-ring]")) == 6 and tab.count(css("[data-word=SILK] [data-ring]")) == 0
+}

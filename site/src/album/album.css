@@ -1,4 +1,4 @@
-.album { display: block; width: 100%; font-family: var(--font-heading); }
+.album { position: relative; display: block; width: 100%; font-family: var(--font-heading); }
 .contents { transition: scale 600ms var(--glide); }
 
 .thread path {
@@ -8,6 +8,13 @@
   stroke-linecap: round;
   stroke-dasharray: 1 2;
   animation: ink 450ms 400ms ease-out backwards;
+}
+
+.note { fill: #6b553d; font-size: 14.5px; font-style: italic; animation: appear 400ms 650ms backwards; }
+.change { fill: var(--red-pencil); font-weight: bold; }
+
+@keyframes appear {
+  from { opacity: 0; }
 }
 
 @keyframes ink {

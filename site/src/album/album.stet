@@ -4,6 +4,7 @@ import ../rules/words { Word, is_slip }
 import ./card { Card, RemoveButton }
 import ./cousins { owner_of }
 import ./layout { Format, Link, card_height, lay_out }
+import ./slips { Slip }
 
 // The cards that are one slip from `linked_to` light up.
 pub view Album(
@@ -16,6 +17,7 @@ pub view Album(
   on.remove: Word,
 ) {
   live sheet = lay_out(trees, format)
+  live slips = @sheet.links.map(link => Slip(link.from.word, link.to.word))
 
   <svg class="album" viewBox="0 0 {@sheet.width} {@sheet.height}" role="group" aria-label={label}>
     <g
@@ -33,6 +35,7 @@ pub view Album(
         <Card
           spot={spot}
           owner={owner}
+          slips={@slips}
           is_lit={linked_to is some(word) and is_slip(word, spot.word)}
         >
           if can_remove and owner is none {
@@ -45,8 +48,18 @@ pub view Album(
 }
 
 view Thread(link: Link) {
+  slip = Slip(link.from.word, link.to.word)
+
   <g class="thread" data-link="{link.from.word.text}-{link.to.word.text}">
     <path d={curve(link)} pathLength="1"/>
+    <g
+      class="note"
+      transform="translate({link.to.at.x} {link.to.at.y - card_height / 2.0 - 9.0}) rotate(-3)"
+    >
+      <text x="8">
+        <tspan class="change">"{slip.was()} to {slip.became()}"</tspan>", {slip.spill.name}"
+      </text>
+    </g>
   </g>
 }
 

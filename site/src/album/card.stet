@@ -1,14 +1,18 @@
 // One recipe card, drawn around its own middle.
-import ../rules/words { Word }
+import ../rules/words { Word, word_size }
 import ./cousins { Cousin }
 import ./layout { Spot, card_height, card_width }
-import ./lettering { Handwriting }
+import ./lettering { Handwriting, letter_x }
+import ./portrait { Portrait }
 import ./quirks { wobble }
+import ./slips { Slip }
+import ./stains { Blot }
 
 // How far below the card's middle its word is written.
-pub const word_y = 11.0
+const word_y = 11.0
 
-pub view Card(spot: Spot, owner: Cousin?, is_lit: Bool, children: view()) {
+// `slips` are those of the whole page.
+pub view Card(spot: Spot, owner: Cousin?, slips: [Slip], is_lit: Bool, children: view()) {
   <g
     class="card-spot"
     class.lit={is_lit}
@@ -20,7 +24,27 @@ pub view Card(spot: Spot, owner: Cousin?, is_lit: Bool, children: view()) {
       some(cousin) => <CousinCard word={spot.word} cousin={cousin}/>
       none => <LostCard word={spot.word}/>
     }
+    <Corrections word={spot.word} slips={slips}/>
     children()
+  </g>
+}
+
+// A letter that was misread is under a stain, and one that was miscopied is ringed in red.
+view Corrections(word: Word, slips: [Slip]) {
+  <g transform="translate(0 {word_y})">
+    for place in 0..word_size {
+      if slips.first_where(slip => slip.from == word and slip.place == place) is some(slip) {
+        <Blot slip={slip}/>
+      }
+    }
+    if slips.first_where(slip => slip.to == word) is some(slip) {
+      <path
+        class="ring"
+        data-ring={slip.place}
+        transform="translate({letter_x(slip.place)} 0)"
+        d="M7-20C-16-27-21 18-2 21C18 24 22-17-3-22"
+      />
+    }
   </g>
 }
 
@@ -50,6 +74,7 @@ view CousinCard(word: Word, cousin: Cousin) {
     <g transform="translate(0 {word_y})" style.color={cousin.ink}>
       <Handwriting word={word} slant={cousin.slant}/>
     </g>
+    <Portrait cousin={cousin}/>
   </g>
 }
 
