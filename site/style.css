@@ -25,6 +25,9 @@ html {
 
 body { background: none; }
 
+button:not(.primary) { border: 1px solid #bda274; background: #fbf3df; }
+button:not(.primary):enabled:hover { background: white; }
+
 .book {
   display: grid;
   grid-template-columns: minmax(21rem, 25rem) minmax(0, 1fr);

@@ -1,7 +1,7 @@
-import ./album/album { Album }
-import ./album/stains { PageMarks }
-import ./desk { CardForm, RecipeNote, Tally, Tools, Verdict }
+import ./desk { CardForm, RecipeNote, Tally, Tools }
 import ./game
+import ./tree_page { TreePage }
+import ./verdict { Story, Verdict }
 
 view Page() {
   var typed = ""
@@ -20,18 +20,8 @@ view Page() {
       <Tally/>
       <Verdict/>
       <Tools/>
+      <Story/>
     </div>
-    <div class="tree-page">
-      <PageMarks seed={game.board.cousins[0]}/>
-      <Album
-        label="Your family tree"
-        cousins={game.board.cousins}
-        trees={game.trees}
-        format={:wide}
-        linked_to={game.candidate(@typed)}
-        can_remove={true}
-        on.remove={game.remove_card(value)}
-      />
-    </div>
+    <TreePage candidate={game.candidate(@typed)}/>
   </main>
 }

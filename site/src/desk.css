@@ -36,7 +36,7 @@
 .card-form { display: grid; grid-template-columns: minmax(0, 1fr) auto; gap: 0.3rem 0.5rem; }
 .card-form label, .card-form p { grid-column: 1 / -1; margin: 0; }
 .card-form label { font-size: 1rem; font-weight: bold; }
-.card-form button { height: auto; font-size: 1rem; }
+.card-form button { min-height: 3rem; font-size: 1rem; }
 
 .card-form input {
   height: 3rem;
@@ -57,6 +57,3 @@
 
 .tools { display: flex; flex-wrap: wrap; gap: 0.4rem; }
 .tools button { flex: 1 1 auto; }
-
-.verdict { display: flex; align-items: center; gap: 0.7rem; }
-.verdict p { flex: 1; margin: 0; line-height: 1.3; }

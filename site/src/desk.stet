@@ -1,7 +1,6 @@
 // The album's left page, where the player reads the recipe and writes the lost cards.
 import icons { Icon }
 import ./game
-import ./wording
 
 pub view RecipeNote() {
   <section class="recipe" aria-label="The recipe">
@@ -57,15 +56,6 @@ pub view Tally() {
       </dd>
     </div>
   </dl>
-}
-
-pub view Verdict() {
-  if not game.spare.is_empty() {
-    <section class="verdict">
-      <p>{wording.spare(game.spare)}</p>
-      <button on.click={game.tidy_up()}>"Tidy up"</button>
-    </section>
-  }
 }
 
 pub view Tools() {

@@ -3,8 +3,10 @@ import storage
 import extra/undo
 import ./rules/advice { Hint, hint_for, spare_cards }
 import ./rules/board { Board }
+import ./rules/family { Family }
 import ./rules/puzzle { Puzzle }
 import ./rules/recipes { recipe_for, recipes }
+import ./rules/tree { Tree }
 import ./rules/words { Word }
 import ./wording
 import ./rules/progress { Attempt, Progress }
@@ -13,6 +15,9 @@ pub data Notice { text: Text = "", is_mistake: Bool = false }
 
 pub var puzzle = Puzzle.read(recipes[0].key) catch _ { panic("the first recipe is a puzzle") }
 pub var notice = Notice {}
+
+// One of the program's trees, while it's on show in place of the player's.
+pub var answer: Family? = none
 var last_hint: Hint? = none
 var history = undo.History<Board>.new()
 
@@ -27,6 +32,18 @@ pub live can_undo = @history.can_undo()
 pub live trees = @board.trees()
 pub live family = @board.family()
 pub live spare = spare_cards(@board)
+pub live shown_trees: List<Tree> = if @answer is some(shown) { [shown.tree] } else { @trees }
+
+// Rare words are only mentioned to a player who has met the target, and could still do better.
+live rare_solution = @puzzle.rare_solution()
+
+pub live rare_answer: Family? = match @best {
+  some(mine)
+    if mine.score() <= @puzzle.target()
+      and @rare_solution is some(rare)
+      and rare.score() < mine.score() => rare
+  else => none
+}
 
 // The word that's being typed, if it could become a card.
 pub fn candidate(typed: Str) -> Word? {
@@ -57,9 +74,13 @@ pub fn tidy_up() {
 // A hint leaves a letter to guess, until it's asked for a second time.
 pub fn give_hint() {
   hint = hint_for(@puzzle, @board)
-  @notice = Notice { text: wording.hinted(hint, @last_hint == hint) }
+  tell(Notice { text: wording.hinted(hint, @last_hint == hint) })
   @last_hint = hint
 }
+
+pub fn show_answer(shown: Family) { @answer = shown }
+
+pub fn hide_answer() { @answer = none }
 
 pub fn start_over() {
   play(Board(@board.cousins), "A clean page. Undo brings the cards back.")
@@ -87,17 +108,23 @@ fn play(next: Board, report: Str) {
 fn save(next: Board, report: Str) {
   key = @puzzle.key()
   @saved.change(it => it.attempts.get_or_insert(key, Attempt {}).record(next))
-  @notice = Notice { text: report }
-  @last_hint = none
+  tell(Notice { text: report })
 }
 
 fn forget_moves() {
   @history.clear()
-  @notice = Notice {}
-  @last_hint = none
+  tell(Notice {})
 }
 
 fn refuse(reason: Str) -> Bool {
   @notice = Notice { text: reason, is_mistake: true }
+  @answer = none
   false
+}
+
+// A notice is about the player's own tree, so that comes back into view.
+fn tell(take news: Notice) {
+  @notice = news
+  @last_hint = none
+  @answer = none
 }

@@ -1,4 +1,8 @@
 // The sentences that depend on the state of the game.
+import ./album/cousins { owner_of }
+import ./album/slips { Slip }
+import ./rules/family { Family }
+import ./rules/puzzle { Puzzle }
 import ./rules/advice { Hint }
 import ./rules/board { Board, Refusal }
 import ./rules/words { Word, distance, is_slip, word_size }
@@ -47,4 +51,26 @@ pub fn hinted(hint: Hint, gives_answer: Bool) -> Text {
 
 pub fn spare(cards: [Word]) -> Text {
   "The cousins are all joined, and would be without {listed(cards)}."
+}
+
+pub fn finished(puzzle: Puzzle, family: Family) -> Text {
+  joined = "Joined with {lost_cards(family.score())}"
+  gap = (family.score() - puzzle.target()).abs()
+  match puzzle.standing(family) {
+    :over_target =>
+      "{joined}, which is {gap} over the target. Could more cousins share an ancestor?"
+    :on_target => "{joined}, right on target. Grandmother would be proud."
+    :under_target => "{joined}, which is {gap} under the target. You know words that she never did."
+  }
+}
+
+// Such as "A spot of jam on Cora’s MILK, and somebody wrote MINK."
+pub fn story(slip: Slip, cousins: [Word]) -> Text {
+  card = match owner_of(slip.from, cousins) {
+    some(cousin) => "{cousin.first_name}’s {slip.from.text}"
+    none => slip.from.text
+  }
+
+  copier = owner_of(slip.to, cousins)?.first_name else "somebody"
+  "{slip.spill.excuse} on {card}, and {copier} wrote {slip.to.text}."
 }

@@ -1,4 +1,4 @@
-.album { position: relative; display: block; width: 100%; font-family: var(--font-heading); }
+.album { position: relative; display: block; flex: 1; width: 100%; min-height: 0; font-family: var(--font-heading); }
 .contents { transition: scale 600ms var(--glide); }
 
 .thread path {

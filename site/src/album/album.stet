@@ -36,6 +36,7 @@ pub view Album(
           spot={spot}
           owner={owner}
           slips={@slips}
+          is_original={trees is [only] and only.root() == spot.word}
           is_lit={linked_to is some(word) and is_slip(word, spot.word)}
         >
           if can_remove and owner is none {

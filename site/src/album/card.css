@@ -11,6 +11,7 @@
 .lost .heading { fill: #6d5028; }
 .tape { fill: #fff6d6; fill-opacity: 0.62; stroke: #bfa66f; stroke-opacity: 0.45; }
 
+.praise { fill: var(--red-pencil); font-size: 15px; font-style: italic; font-weight: bold; }
 .ring { fill: none; stroke: var(--red-pencil); stroke-width: 1.5; stroke-linecap: round; opacity: 0.8; }
 
 .lit .paper { stroke: var(--green-ink); stroke-width: 4; }

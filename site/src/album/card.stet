@@ -3,7 +3,7 @@ import ../rules/words { Word, word_size }
 import ./cousins { Cousin }
 import ./layout { Spot, card_height, card_width }
 import ./lettering { Handwriting, letter_x }
-import ./portrait { Portrait }
+import ./portrait { GrandmotherPortrait, Portrait }
 import ./quirks { wobble }
 import ./slips { Slip }
 import ./stains { Blot }
@@ -11,8 +11,15 @@ import ./stains { Blot }
 // How far below the card's middle its word is written.
 const word_y = 11.0
 
-// `slips` are those of the whole page.
-pub view Card(spot: Spot, owner: Cousin?, slips: [Slip], is_lit: Bool, children: view()) {
+// `slips` are those of the whole page. The original is the card at the top of a finished tree.
+pub view Card(
+  spot: Spot,
+  owner: Cousin?,
+  slips: [Slip],
+  is_original: Bool,
+  is_lit: Bool,
+  children: view(),
+) {
   <g
     class="card-spot"
     class.lit={is_lit}
@@ -21,8 +28,8 @@ pub view Card(spot: Spot, owner: Cousin?, slips: [Slip], is_lit: Bool, children:
     style.rotate="{wobble(spot.word, 30) * 2.6}deg"
   >
     match owner {
-      some(cousin) => <CousinCard word={spot.word} cousin={cousin}/>
-      none => <LostCard word={spot.word}/>
+      some(cousin) => <CousinCard word={spot.word} cousin={cousin} is_original={is_original}/>
+      none => <LostCard word={spot.word} is_original={is_original}/>
     }
     <Corrections word={spot.word} slips={slips}/>
     children()
@@ -65,7 +72,7 @@ pub view RemoveButton(word: Word, on.press) {
   </g>
 }
 
-view CousinCard(word: Word, cousin: Cousin) {
+view CousinCard(word: Word, cousin: Cousin, is_original: Bool) {
   <g class="kept" role="img" aria-label="{cousin.first_name}'s card, {word.text}">
     <Paper/>
     <path class="heading-rule" d="M-74-17H74"/>
@@ -75,16 +82,25 @@ view CousinCard(word: Word, cousin: Cousin) {
       <Handwriting word={word} slant={cousin.slant}/>
     </g>
     <Portrait cousin={cousin}/>
+    if is_original {
+      <text class="praise" x="-26" y="-50">"right all along!"</text>
+    }
   </g>
 }
 
-view LostCard(word: Word) {
+view LostCard(word: Word, is_original: Bool) {
   <g class="lost" role="img" aria-label="Lost card, {word.text}">
     <Paper/>
     <path class="rules" d="M-74-17H74M-74 29H74"/>
-    <text class="heading" x="0" y="-23" text-anchor="middle">"a lost card"</text>
     <g transform="translate(0 {word_y})"><Handwriting word={word} slant={-6.0}/></g>
-    <path class="tape" d="M-86-30l30-22 2 4 4 1 1 4 4 2-30 22-2-4-4-1-1-4z"/>
+    if is_original {
+      <text class="heading" x="-27" y="-23">"Grandmother"</text>
+      <text class="praise" x="-26" y="-50">"the original!"</text>
+      <GrandmotherPortrait/>
+    } else {
+      <text class="heading" y="-23" text-anchor="middle">"a lost card"</text>
+      <path class="tape" d="M-86-30l30-22 2 4 4 1 1 4 4 2-30 22-2-4-4-1-1-4z"/>
+    }
   </g>
 }
 

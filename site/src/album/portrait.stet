@@ -1,4 +1,4 @@
-// A small sepia photograph of a cousin.
+// The small sepia photographs on the cards.
 import ./cousins { Cousin }
 
 // `back` is the hair behind the head, `front` is what covers it, and `trim` is drawn as thin lines.
@@ -51,14 +51,28 @@ fn likeness(cousin: Cousin) -> Likeness {
   }
 }
 
-pub view Portrait(cousin: Cousin) {
-  looks = likeness(cousin)
+const grandmother = Likeness {
+  skin: "#e9cfa8",
+  hair: "#f7f1e3",
+  back: "M-6-14a6.5 6 0 1 1 12 0zM-8 1a5 5 0 0 1-3-9H11a5 5 0 0 1-3 9z",
+  front: "M-9-3C-11-17 11-17 9-3Q5-10 0-9Q-5-10-9-3zM-9 12Q-6 20 0 15Q6 20 9 12L3 11L0 14L-3 11z",
+  trim: "M-6.4-2.4a2.9 2.9 0 0 0 5.8 0H.6a2.9 2.9 0 0 0 5.8 0M-5 2.5q-.6 1.5 0 3M5 2.5q.6 1.5 0 3",
+}
 
-  <g class="portrait" transform="translate(-56 -42) rotate({cousin.slant * 0.4 - 4.0})">
+pub view Portrait(cousin: Cousin) {
+  <Photograph looks={likeness(cousin)} coat={cousin.ink} tilt={cousin.slant * 0.4 - 4.0}/>
+}
+
+pub view GrandmotherPortrait() {
+  <Photograph looks={grandmother} coat="#3a2230" tilt={-7.0}/>
+}
+
+view Photograph(looks: Likeness, coat: Literal, tilt: F64) {
+  <g class="portrait" transform="translate(-56 -42) rotate({tilt})">
     <rect class="shadow" x="-21" y="-24" width="45" height="53" rx="2"/>
     <rect class="mount" x="-22" y="-26" width="44" height="52"/>
     <rect class="backdrop" x="-18" y="-22" width="36" height="44"/>
-    <path class="coat" d="M-16 22C-15 8 15 8 16 22z" style.fill={cousin.ink}/>
+    <path class="coat" d="M-16 22C-15 8 15 8 16 22z" style.fill={coat}/>
     <path d={looks.back} style.fill={looks.hair}/>
     <path d="M-3 6V12L0 15L3 12V6z" style.fill={looks.skin}/>
     <ellipse cy="-2" rx="8.2" ry="10.2" style.fill={looks.skin}/>

@@ -4,12 +4,12 @@ import ../rules/words { Word, changed_place }
 import ./quirks { pick }
 
 pub table Spill | color: Literal | excuse: Str {
-  jam           | "#c22f45"      | "a spot of jam"
-  tea           | "#a5691f"      | "a splash of tea"
-  butter        | "#e0a800"      | "a buttery thumb"
-  cocoa         | "#6b3d25"      | "a drip of cocoa"
-  plum          | "#7d3c8c"      | "a squashed plum"
-  pesto         | "#5f8a2a"      | "a fleck of pesto"
+  jam           | "#c22f45"      | "A spot of jam"
+  tea           | "#a5691f"      | "A splash of tea"
+  butter        | "#e0a800"      | "A buttery thumb"
+  cocoa         | "#6b3d25"      | "A drip of cocoa"
+  plum          | "#7d3c8c"      | "A squashed plum"
+  pesto         | "#5f8a2a"      | "A fleck of pesto"
 }
 
 pub data Slip { from: Word, to: Word, place: Int, spill: Spill }

@@ -53,3 +53,14 @@ pub fn Puzzle.rare_solution(self) -> Family? {
   family = try smallest_family(@cousins(), words.all())
   if family.score() < @target() { family } else { none }
 }
+
+pub table Standing | label: Str {
+  over_target      | "All joined"
+  on_target        | "On target"
+  under_target     | "Beat the target"
+}
+
+pub fn Puzzle.standing(self, family: Family) -> Standing {
+  if family.score() > @target() { return :over_target }
+  if family.score() == @target() { :on_target } else { :under_target }
+}

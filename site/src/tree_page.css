@@ -1,0 +1,13 @@
+.caption {
+  position: relative;
+  z-index: 1;
+  display: flex;
+  flex-wrap: wrap;
+  align-items: center;
+  justify-content: end;
+  gap: 0.3rem 0.6rem;
+  padding: 0.7rem 0.9rem 0;
+}
+
+.caption p { margin: 0; font-style: italic; }
+.stamp-corner { position: absolute; top: 4rem; left: 6%; font-size: clamp(0.7rem, 1.6vw, 1.4rem); pointer-events: none; }

@@ -1,0 +1,38 @@
+// What the album has to say about the player's tree.
+import ./album/slips { Slip }
+import ./game
+import ./rules/puzzle { Standing }
+import ./wording
+
+pub view Verdict() {
+  <div class="verdict" aria-live="polite">
+    if not game.spare.is_empty() {
+      <p>{wording.spare(game.spare)}</p>
+      <button on.click={game.tidy_up()}>"Tidy up"</button>
+    } else if game.family is some(family) {
+      <p>{wording.finished(game.puzzle, family)}</p>
+    }
+  </div>
+}
+
+pub view Stamp(standing: Standing) {
+  <span class="stamp {standing.name}">{standing.label}</span>
+}
+
+// Every link of the tree that's on show, in words.
+pub view Story() {
+  live slips = game.shown_trees.flat_map(tree => tree.links()).map(((from, to)) => Slip(from, to))
+
+  if not @slips.is_empty() {
+    <section class="story">
+      <h2>"How it went wrong"</h2>
+      <ul>
+        for slip in @slips key slip.to.text {
+          <li style.color={slip.spill.color}>
+            <span>{wording.story(slip, game.board.cousins)}</span>
+          </li>
+        }
+      </ul>
+    </section>
+  }
+}

@@ -1,0 +1,69 @@
+import test_tabs { BrowserTab, css, open_tab }
+import ./playing { best, has_links, tally, write }
+
+with test_tabs
+
+fn verdict(tab: BrowserTab) -> Text { tab.texts(css(".verdict p, .stamp")).join(" / ") }
+
+test "a finished tree is stamped with how it compares to the target" {
+  (cards, expected) = each(
+    ("mink", ""),
+    (
+      "silk mist mast",
+      "Joined with 3 lost cards, which is 1 over the target. Could more cousins share an ancestor? / All joined",
+    ),
+    (
+      "mink silk",
+      "Joined with 2 lost cards, right on target. Grandmother would be proud. / On target",
+    ),
+    (
+      "milt",
+      "Joined with 1 lost card, which is 1 under the target. You know words that she never did. / Beat the target",
+    ),
+  )
+  tab = open_tab("/")
+  write(tab, cards)
+  expect verdict(tab) == expected
+}
+
+test "the top card of a finished tree is the original" {
+  tab = open_tab("/")
+  expect tab.count(css(".praise")) == 0
+  write(tab, "milt")
+  expect tab.count(css(".praise")) == 1
+    and tab.texts(css("[data-word=MILT] .heading")) == ["Grandmother"]
+}
+
+test "the story has a line for each link" {
+  tab = open_tab("/")
+  write(tab, "mink")
+  expect tab.texts(css(".story li")) == [
+    "A fleck of pesto on Bram’s SALT, and Ada wrote MALT.",
+    "A squashed plum on Bram’s SALT, and Effie wrote SILT.",
+    "A buttery thumb on MINK, and Cora wrote MILK.",
+    "A splash of tea on MINK, and Dev wrote MINT.",
+  ]
+}
+
+test "the target's tree can be shown, and leaves the player's cards alone" {
+  tab = open_tab("/")
+  write(tab, "hint")
+  tab.click("Show the target’s tree")
+  expect tab.is_visible("One way to do it with 2 lost cards")
+  expect has_links(tab, "SILK-MILK MILK-MINK MINK-MINT SILK-SILT SILT-SALT SALT-MALT")
+  expect tab.count(css(".remove, .stamp")) == 0 and tally(tab) == "1 2 3" and best(tab) == "–"
+  if each(true, false) { tab.click("Back to my tree") } else { write(tab, "zzzz") }
+  expect has_links(tab, "SALT-MALT SALT-SILT HINT-MINT")
+}
+
+test "a rarer tree is offered between meeting the target and beating it" {
+  tab = open_tab("/")
+  expect not tab.is_visible("Show me")
+  write(tab, "mink silk")
+  expect tab.is_visible("With rarer words, 1 lost card would do.")
+  tab.click("Show me")
+  expect has_links(tab, "MILT-MALT MILT-MILK MILT-MINT MILT-SILT MALT-SALT")
+  write(tab, "milt")
+  tab.click("Tidy up")
+  expect best(tab) == "1" and not tab.is_visible("Show me")
+}
