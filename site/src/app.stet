@@ -1,10 +1,18 @@
 import ./desk { CardForm, RecipeNote, Tally, Tools }
 import ./game
+import ./tin { Tin }
 import ./tree_page { TreePage }
 import ./verdict { Story, Verdict }
 
 view Page() {
   var typed = ""
+  var is_browsing = false
+
+  task clear_field {
+    restart on game.puzzle.key()
+
+    @typed = ""
+  }
 
   <main class="book light">
     <div class="notes-page">
@@ -15,7 +23,12 @@ view Page() {
           "Join them all with as few lost cards as you can."
         </p>
       </header>
-      <RecipeNote/>
+      if game.is_link_broken {
+        <p class="alert warning" role="alert">
+          "That link’s words don’t make a puzzle, so here is the first recipe."
+        </p>
+      }
+      <RecipeNote on.browse={@is_browsing = true}/>
       <CardForm typed={edit @typed}/>
       <Tally/>
       <Verdict/>
@@ -23,5 +36,6 @@ view Page() {
       <Story/>
     </div>
     <TreePage candidate={game.candidate(@typed)}/>
+    if @is_browsing { <Tin on.close={@is_browsing = false}/> }
   </main>
 }

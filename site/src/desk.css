@@ -5,14 +5,16 @@
   rotate: -0.8deg;
 }
 
-.recipe h2 {
+.recipe header {
+  display: flex;
+  align-items: center;
+  justify-content: space-between;
   margin: 0 -1rem;
-  padding: 0 1rem 0.2rem;
+  padding: 0 0.5rem 0.3rem 1rem;
   border-bottom: 1.5px solid #d98b83;
-  font-size: 1.25rem;
-  font-style: italic;
-  letter-spacing: 0;
 }
+
+.recipe h2 { margin: 0; font-size: 1.2rem; font-style: italic; letter-spacing: 0; }
 
 .recipe p {
   margin: 0;

@@ -1,10 +1,17 @@
 // The album's left page, where the player reads the recipe and writes the lost cards.
 import icons { Icon }
 import ./game
+import ./rules/recipes { number_of }
 
-pub view RecipeNote() {
+pub view RecipeNote(on.browse) {
   <section class="recipe" aria-label="The recipe">
-    <h2>{game.recipe.title}</h2>
+    <header>
+      <h2>
+        if number_of(game.recipe.key) is some(number) { "{number}. " }
+        {game.recipe.title}
+      </h2>
+      <button class="small" on.click={on.browse()}><Icon name={icons.archive}/>"Recipes"</button>
+    </header>
     <p>
       "{game.recipe.before} "
       match game.family {

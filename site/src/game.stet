@@ -1,4 +1,5 @@
 // The game in progress, and everything that the player can do to it.
+import router
 import storage
 import extra/undo
 import ./rules/advice { Hint, hint_for, spare_cards }
@@ -13,7 +14,14 @@ import ./rules/progress { Attempt, Progress }
 
 pub data Notice { text: Text = "", is_mistake: Bool = false }
 
-pub var puzzle = Puzzle.read(recipes[0].key) catch _ { panic("the first recipe is a puzzle") }
+// The address names the cousins, so any puzzle can be bookmarked or sent to a friend.
+live requested = router.query("cousins") else recipes[0].key
+live linked_puzzle = Puzzle.try_read(@requested)
+pub live is_link_broken = @linked_puzzle is none
+
+pub live puzzle =
+  @linked_puzzle else Puzzle.try_read(recipes[0].key) else panic("the first recipe is a puzzle")
+
 pub var notice = Notice {}
 
 // One of the program's trees, while it's on show in place of the player's.
@@ -25,9 +33,8 @@ var history = undo.History<Board>.new()
 live saved = storage.slot("recipe-card", Progress {}, on.outside_change: forget_moves())
 
 pub live recipe = recipe_for(@puzzle.key())
-live attempt = @saved.value.attempt(@puzzle.key())
-pub live board = @attempt.board(@puzzle.cousins())
-pub live best = @attempt.best_family(@puzzle.cousins())
+pub live board = @saved.value.attempt(@puzzle.key()).board(@puzzle.cousins())
+pub live best = best_for(@puzzle)
 pub live can_undo = @history.can_undo()
 pub live trees = @board.trees()
 pub live family = @board.family()
@@ -43,6 +50,20 @@ pub live rare_answer: Family? = match @best {
       and @rare_solution is some(rare)
       and rare.score() < mine.score() => rare
   else => none
+}
+
+task turn_page {
+  restart on @requested
+
+  forget_moves()
+}
+
+pub fn link_to(key: Str) -> Href { "?cousins={key}" }
+
+pub fn has_played(key: Str) -> Bool { @saved.value.attempts.has(key) }
+
+pub fn best_for(other: Puzzle) -> Family? {
+  @saved.value.attempt(other.key()).best_family(other.cousins())
 }
 
 // The word that's being typed, if it could become a card.

@@ -2,6 +2,7 @@
 import ./album/slips { Slip }
 import ./game
 import ./rules/puzzle { Standing }
+import ./rules/recipes { next_after }
 import ./wording
 
 pub view Verdict() {
@@ -11,6 +12,9 @@ pub view Verdict() {
       <button on.click={game.tidy_up()}>"Tidy up"</button>
     } else if game.family is some(family) {
       <p>{wording.finished(game.puzzle, family)}</p>
+      if next_after(game.recipe.key) is some(next) {
+        <a class="button primary" href={game.link_to(next.key)}>"Next recipe"</a>
+      }
     }
   </div>
 }

@@ -2,7 +2,7 @@
 import ./album/cousins { owner_of }
 import ./album/slips { Slip }
 import ./rules/family { Family }
-import ./rules/puzzle { Puzzle }
+import ./rules/puzzle { Problem, Puzzle, fewest_cousins, most_cousins }
 import ./rules/advice { Hint }
 import ./rules/board { Board, Refusal }
 import ./rules/words { Word, distance, is_slip, word_size }
@@ -73,4 +73,14 @@ pub fn story(slip: Slip, cousins: [Word]) -> Text {
 
   copier = owner_of(slip.to, cousins)?.first_name else "somebody"
   "{slip.spill.excuse} on {card}, and {copier} wrote {slip.to.text}."
+}
+
+pub fn problem(found: Problem) -> Text {
+  match found {
+    :wrong_count => "A family needs from {fewest_cousins} to {most_cousins} words."
+    :unknown(text) => not_a_word(text)
+    :repeated(word) => "Two cousins have {word.text}. Give each a different word."
+    :unjoinable => "No chain of slips joins all of those words. Try changing the oddest one."
+    :nothing_lost => "Those words are joined already, so there are no lost cards to find."
+  }
 }

@@ -34,6 +34,10 @@ pub fn Puzzle.read(text: Str) -> Puzzle {
   Puzzle { solution }
 }
 
+pub fn Puzzle.try_read(text: Str) -> Puzzle? {
+  Puzzle.read(text) catch _ { return none }
+}
+
 fn read_cousins(text: Str) -> List<Word> {
   var cousins = List<Word>()
   spaced = text.replace("-", " ").replace(",", " ")

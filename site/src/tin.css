@@ -1,0 +1,41 @@
+.tin { width: min(58rem, 100vw - 1.5rem); max-width: none; background: var(--background); }
+header { display: flex; align-items: center; justify-content: space-between; margin: 0; }
+h2 { margin: 0; font-size: 1.5rem; }
+
+ol {
+  display: grid;
+  grid-template-columns: repeat(auto-fill, minmax(15.5rem, 1fr));
+  gap: 0.7rem;
+  margin: 0.8rem 0;
+  padding: 0;
+  list-style: none;
+}
+
+li { margin: 0; }
+
+a {
+  display: grid;
+  height: 100%;
+  padding: 0.4rem 0.7rem;
+  background: #fffaee;
+  box-shadow: 1px 2px 4px #3d260f4d;
+  color: inherit;
+  text-decoration: none;
+  transition: rotate 150ms;
+}
+
+a:hover { rotate: -1.2deg; }
+a[aria-current] { outline: 2px solid var(--green-ink); }
+a strong { border-bottom: 1.5px solid #d98b83; font-style: italic; }
+a small { margin-top: 0.25rem; color: #23407c; font-size: 0.75rem; word-spacing: 0.2em; }
+
+.record {
+  display: flex;
+  align-items: center;
+  justify-content: space-between;
+  min-height: 1.7rem;
+  color: var(--muted-foreground);
+  font-size: 0.85rem;
+}
+
+.record :global(.stamp) { font-size: 0.62rem; animation: none; }
