@@ -39,3 +39,10 @@ a small { margin-top: 0.25rem; color: #23407c; font-size: 0.75rem; word-spacing:
 }
 
 .record :global(.stamp) { font-size: 0.62rem; animation: none; }
+
+form { display: flex; flex-flow: row wrap; gap: 0.3rem 0.5rem; margin: 0; }
+label, #problem { width: 100%; margin: 0; }
+label { font-size: 1rem; font-weight: bold; }
+input { flex: 1 1 14rem; width: auto; background: #fffaee; text-transform: uppercase; }
+#problem { color: var(--muted-foreground); font-style: italic; }
+#problem.mistake { color: var(--red-pencil); }

@@ -1,9 +1,11 @@
 // The recipe tin, where the player picks a puzzle.
 import icons { Icon }
+import router
 import widgets/dialog
 import ./game
 import ./rules/recipes { Recipe, recipes }
 import ./rules/puzzle { Puzzle }
+import ./rules/surprise { surprise }
 import ./verdict { Stamp }
 import ./wording
 
@@ -18,6 +20,7 @@ pub view Tin(on.close) {
         <li><Divider number={index + 1} recipe={recipe} on.open={on.close()}/></li>
       }
     </ol>
+    <OwnFamily on.open={on.close()}/>
   </dialog.Dialog>
 }
 
@@ -45,4 +48,48 @@ view Record(key_text: Str) {
       "Begun"
     }
   }
+}
+
+view OwnFamily(on.open) {
+  var typed = ""
+  var problem = ""
+
+  fn open(puzzle: Puzzle) {
+    router.push(game.link_to(puzzle.key()))
+    on.open()
+  }
+
+  fn submit() {
+    puzzle = Puzzle.read(@typed) catch found {
+      @problem = wording.problem(found)
+      return
+    }
+
+    open(puzzle)
+  }
+
+  <form on.submit={submit()}>
+    <label for="cousins">"Or start a family of your own"</label>
+    <input
+      id="cousins"
+      value={edit @typed}
+      on.input={@problem = ""}
+      placeholder="FISH CAKE SOUP"
+      autocomplete="off"
+      autocapitalize="characters"
+      spellcheck="false"
+      aria-describedby="problem"
+    />
+    <button class="primary">"Open it"</button>
+    <button type="button" on.click={open(surprise(Random.below(1_000_000_000)))}>
+      <Icon name={icons.dices}/>"Surprise me"
+    </button>
+    <p id="problem" role="status" class.mistake={not @problem.is_empty()}>
+      if @problem.is_empty() {
+        "Give three to six words of four letters. You can send the page’s address to a friend."
+      } else {
+        {@problem}
+      }
+    </p>
+  </form>
 }

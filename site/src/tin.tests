@@ -37,3 +37,39 @@ test "a broken link says so, and opens the first recipe" {
   tab.visit("/?cousins=beet-bean-boot")
   expect tab.count(css("[role=alert].warning")) == 0 and tab.is_visible("2. Winter Soup")
 }
+
+const own_field = "Or start a family of your own"
+
+test "a family of one's own gets a target, and an address that a friend can open" {
+  tab = open_tab("/")
+  tab.click("Recipes")
+  tab.type(own_field, "bake, care, coke")
+  tab.click("Open it")
+  expect tab.is_visible("A Loose Leaf") and tally(tab) == "0 1 3" and tab.count(css("dialog")) == 0
+  friend = open_tab(tab.address(), browser: "friend")
+  write(friend, "cake")
+  expect tally(friend) == "1 1 1" and not friend.is_visible("Next recipe") and tally(tab) == "0 1 3"
+}
+
+test "words that don't make a family are explained, and the game is left alone" {
+  (typed, reason) = each(
+    ("fish cake", "A family needs from 3 to 6 words."),
+    ("fish cake bread", "BREAD doesn’t have four letters."),
+    ("fish cake qqqq", "QQQQ isn’t in Grandmother’s dictionary."),
+    ("fish cake fish", "Two cousins have FISH. Give each a different word."),
+    ("fish cake ugly", "No chain of slips joins all of those words. Try changing the oddest one."),
+    ("bake cake lake", "Those words are joined already, so there are no lost cards to find."),
+  )
+  tab = open_tab("/")
+  tab.click("Recipes")
+  tab.type(own_field, typed)
+  tab.click("Open it")
+  expect tab.texts(css("#problem")) == [reason] and tab.address() == "/"
+}
+
+test "a surprise deals five new cousins" {
+  tab = open_tab("/")
+  tab.click("Recipes")
+  tab.click("Surprise me")
+  expect tab.is_visible("A Loose Leaf") and tab.count(css("[data-word]")) == 5
+}

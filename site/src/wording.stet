@@ -78,6 +78,7 @@ pub fn story(slip: Slip, cousins: [Word]) -> Text {
 pub fn problem(found: Problem) -> Text {
   match found {
     :wrong_count => "A family needs from {fewest_cousins} to {most_cousins} words."
+    :unknown(text) if text.char_count() != word_size => "{text} doesn’t have four letters."
     :unknown(text) => not_a_word(text)
     :repeated(word) => "Two cousins have {word.text}. Give each a different word."
     :unjoinable => "No chain of slips joins all of those words. Try changing the oddest one."
