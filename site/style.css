@@ -30,7 +30,7 @@ button:not(.primary):enabled:hover { background: white; }
 
 .book {
   display: grid;
-  grid-template-columns: minmax(21rem, 25rem) minmax(0, 1fr);
+  grid-template-columns: clamp(21rem, 30%, 25rem) minmax(0, 1fr);
   width: min(100% - 2rem, 100rem);
   height: max(100dvh - 2rem, 36rem);
   margin: 1rem auto;
@@ -64,6 +64,26 @@ header p { margin: 0; line-height: 1.35; }
     linear-gradient(90deg, #5c3a1659, #5c3a1614 16px, transparent 50px),
     url(./grain.svg),
     radial-gradient(ellipse at center, #f1e3c3 55%, #dfc795);
+}
+
+/* On a phone, the two pages become one column, and the field stays in reach below the tree. */
+@media (max-width: 900px) {
+  .book {
+    display: flex;
+    flex-direction: column;
+    gap: 0.8rem;
+    width: min(100%, 36rem);
+    height: auto;
+    min-height: 100dvh;
+    margin: 0 auto;
+    padding: 0.9rem;
+    border-radius: 0;
+    background: url(./grain.svg), var(--background);
+  }
+
+  .notes-page { display: contents; }
+  .tree-page { order: 1; margin: 0 -0.9rem; border-radius: 0; background: url(./grain.svg), #e9d7ae; }
+  .card-form, .tally, .verdict, .tools, .story { order: 2; }
 }
 
 @media (prefers-reduced-motion: reduce) {

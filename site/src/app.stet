@@ -20,7 +20,7 @@ view Page() {
         <h1>"Grandmother’s Recipe Card"</h1>
         <p>
           "Each cousin swears by a different word. Somebody slipped, one letter at a time. "
-          "Join them all with as few lost cards as you can."
+          "Join them all with as few lost cards as you can. A shared card counts once."
         </p>
       </header>
       if game.is_link_broken {

@@ -24,7 +24,7 @@ test "two cards join the cousins, and the top one fills the gap in the recipe" {
 test "a shared card counts once, and makes no loop" {
   tab = open_tab("/")
   write(tab, "milt")
-  expect notice(tab) == "MILT is one slip from MALT, MILK, MINT and SILT. That joins 3 branches!"
+  expect notice(tab) == "MILT is one slip from MALT, MILK, MINT and SILT. The family is whole!"
   expect tally(tab) == "1 2 1"
   expect has_links(tab, "MILT-MALT MILT-MILK MILT-MINT MILT-SILT MALT-SALT")
 }

@@ -59,3 +59,18 @@
 
 .tools { display: flex; flex-wrap: wrap; gap: 0.4rem; }
 .tools button { flex: 1 1 auto; }
+
+@media (max-width: 900px) {
+  .card-form {
+    position: sticky;
+    bottom: 0;
+    z-index: 2;
+    margin: -0.8rem -0.9rem;
+    padding: 0.3rem 0.9rem;
+    background: var(--background);
+    box-shadow: 0 -2px 6px #3d260f33;
+  }
+
+  .card-form input, .card-form button { height: 2.7rem; min-height: 0; }
+  #notice { font-size: 0.9rem; }
+}

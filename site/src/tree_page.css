@@ -11,3 +11,23 @@
 
 .caption p { margin: 0; font-style: italic; }
 .stamp-corner { position: absolute; top: 4rem; left: 6%; font-size: clamp(0.7rem, 1.6vw, 1.4rem); pointer-events: none; }
+
+.frame { position: relative; flex: 1; min-height: 0; }
+.frame :global(.zoomable-frame) { background: none; }
+
+.pencil {
+  position: absolute;
+  inset: auto 18% 9%;
+  margin: 0;
+  color: var(--muted-foreground);
+  font-size: 1.25rem;
+  font-style: italic;
+  text-align: center;
+  rotate: -1.5deg;
+  pointer-events: none;
+}
+
+@media (max-width: 900px) {
+  .pencil { display: none; }
+  .stamp-corner { inset: auto auto 0.6rem 0.9rem; }
+}

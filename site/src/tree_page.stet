@@ -1,10 +1,26 @@
 // The album's right page, which shows the player's tree or one of the program's.
+import extra/zoomable { Zoomable }
 import ./album/album { Album }
+import ./album/layout { Format }
 import ./album/stains { PageMarks }
 import ./game
 import ./rules/words { Word }
 import ./verdict { Stamp }
 import ./wording
+
+var format = window_format()
+
+// The width is the one where style.css folds the album into a single column.
+fn window_format() -> Format {
+  if Window.matches_media("(max-width: 900px)") { :narrow } else { :wide }
+}
+
+task follow_window {
+  loop {
+    await Window.wait_for(["resize"])
+    @format = window_format()
+  }
+}
 
 pub view TreePage(candidate: Word?) {
   live is_mine = game.answer is none
@@ -12,15 +28,22 @@ pub view TreePage(candidate: Word?) {
   <div class="tree-page">
     <PageMarks seed={game.board.cousins[0]}/>
     <div class="caption"><Caption/></div>
-    <Album
-      label={if @is_mine { "Your family tree" } else { "A finished family tree" }}
-      cousins={game.board.cousins}
-      trees={game.shown_trees}
-      format={:wide}
-      linked_to={if @is_mine { candidate } else { none }}
-      can_remove={@is_mine}
-      on.remove={game.remove_card(value)}
-    />
+    <div class="frame">
+      <Zoomable key={game.puzzle.key()} label="Album page" most={5.0} fills={@format is :wide}>
+        <Album
+          label={if @is_mine { "Your family tree" } else { "A finished family tree" }}
+          cousins={game.board.cousins}
+          trees={game.shown_trees}
+          format={@format}
+          linked_to={if @is_mine { candidate } else { none }}
+          can_remove={@is_mine}
+          on.remove={game.remove_card(value)}
+        />
+      </Zoomable>
+    </div>
+    if @is_mine and game.board.lost.is_empty() {
+      <p class="pencil">"These are all the cards that survive. What were they copied from?"</p>
+    }
     if @is_mine and game.family is some(family) {
       standing = game.puzzle.standing(family)
       <div class="stamp-corner"><Stamp key={standing} standing={standing}/></div>

@@ -35,7 +35,14 @@ pub fn refused(word: Word, refusal: Refusal, board: Board) -> Text {
 pub fn added(word: Word, before: Board) -> Text {
   neighbors = before.cards().filter(card => is_slip(card, word))
   branches = before.trees().count(tree => neighbors.any(card => tree.has(card)))
-  joins = if branches > 1 { " That joins {branches} branches!" } else { "" }
+  joins = if branches == 1 {
+    ""
+  } else if branches == before.trees().size {
+    " The family is whole!"
+  } else {
+    " That joins {branches} branches!"
+  }
+
   "{word.text} is one slip from {listed(neighbors)}.{joins}"
 }
 

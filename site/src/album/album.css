@@ -1,4 +1,5 @@
-.album { position: relative; display: block; flex: 1; width: 100%; min-height: 0; font-family: var(--font-heading); }
+/* The padding keeps the cards clear of the zoom buttons. */
+.album { position: relative; display: block; width: 100%; height: 100%; padding-bottom: 1.4rem; font-family: var(--font-heading); }
 .contents { transition: scale 600ms var(--glide); }
 
 .thread path {

@@ -8,13 +8,12 @@ pub const card_height = 84.0
 const row_pitch = 146.0
 const least_column_pitch = 176.0
 const most_column_pitch = 250.0
-const largest_scale = 1.2
 const margin = 26.0
 
 // A wide page keeps its shape, and the cards shrink to fit. A narrow one grows downward.
-pub table Format | width: F64 | least_height: F64 {
-  wide           | 960.0      | 780.0
-  narrow         | 500.0      | 300.0
+pub table Format | width: F64 | least_height: F64 | largest_scale: F64 {
+  wide           | 960.0      | 780.0             | 1.2
+  narrow         | 500.0      | 220.0             | 0.9
 }
 
 const narrow_columns = 3
@@ -83,7 +82,8 @@ fn shelve(trees: [Tree], most_columns: Int) -> List<Shelf> {
 
 fn scale_for(shelves: [Shelf], format: Format) -> F64 {
   columns = shelves.map(shelf => shelf.columns).max() else 1
-  across = min((format.width - 2.0 * margin) / (F64(columns) * least_column_pitch), largest_scale)
+  across =
+    min((format.width - 2.0 * margin) / (F64(columns) * least_column_pitch), format.largest_scale)
   match format {
     :wide => min(across, (format.least_height - 2.0 * margin) / height_of(shelves))
     :narrow => across

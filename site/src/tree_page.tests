@@ -1,0 +1,30 @@
+import test_tabs { css, open_tab, wait }
+import ./playing { tally, write }
+
+with test_tabs
+
+test "the widest target tree fits a phone, a tablet and a laptop" {
+  (width, height) = each((360, 740), (820, 1100), (1024, 700), (1366, 700))
+  tab = open_tab("/?cousins=PLUM-CRAB-FOAM-PEEL-SEED-SLUG")
+  tab.resize(width, height)
+  tab.click("Show the target’s tree")
+  expect tab.count(css("[data-word]")) == 16 and not tab.overflows_horizontally(css("html"))
+}
+
+test "a card can be removed with the pointer, whether or not the page is zoomed in" {
+  tab = open_tab("/")
+  write(tab, "milt")
+  if each(true, false) {
+    for key in ["+", "up", "up", "up", "up", "up", "up"] {
+      tab.press_in(css(".zoomable-frame"), key)
+    }
+  }
+
+  wait(2s)
+  tab.point_at("Remove MILT", 20, 20)
+  tab.pointer_down()
+  tab.pointer_up()
+  expect tally(tab) == "0 2 3"
+}
+
+test "random clicking and typing never breaks the page" { open_tab("/").run_random_steps(60) }
