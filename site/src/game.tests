@@ -77,3 +77,21 @@ test "spare cards count until they're tidied away" {
   tab.click("Tidy up")
   expect tally(tab) == "2 2 1" and best(tab) == "2" and not tab.is_visible("Tidy up")
 }
+
+test "every recipe's target is the size of the tree on show, and its hints lead there" {
+  set_time_limit(120s)
+  tab = open_tab("/?cousins={recipes[each(0..recipes.size)].key}")
+  cousins = tab.count(css("[data-word]"))
+  tab.click("Show the target’s tree")
+  lost = tab.count(css("[data-word]")) - cousins
+  expect tab.texts(css(".tally dd"))[1] == "{lost}"
+  expect tab.count(css("[data-link]")) == cousins + lost - 1
+  for _ in 0..lost {
+    tab.click("Hint")
+    tab.click("Hint")
+    advice = notice(tab)
+    write(tab, advice["Try ".size.."Try WORD".size])
+  }
+
+  expect tally(tab) == "{lost} {lost} 1" and tab.texts(css(".stamp")) == ["On target"]
+}
