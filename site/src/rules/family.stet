@@ -30,4 +30,8 @@ pub fn Family.lost_cards(self) -> List<Word> {
   lost
 }
 
-pub fn Family.score(self) -> Int { @lost_cards().size }
+pub fn Family.score(self) -> Int {
+  claim result == @tree.cards.count(card => not @cousins.has(card.word))
+
+  @lost_cards().size
+}
