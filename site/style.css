@@ -7,10 +7,6 @@
   --font-heading: var(--font-sans);
   --font-size: 17px;
   --radius: 4px;
-  --background: #f5ead0;
-  --foreground: #35251a;
-  --muted-foreground: #6b553d;
-  --border: #cdb98f;
   --red-pencil: #a8301f;
   --green-ink: #2c6040;
   --glide: cubic-bezier(0.3, 0.1, 0.2, 1);
@@ -28,7 +24,13 @@ body { background: none; }
 button:not(.primary) { border: 1px solid #bda274; background: #fbf3df; }
 button:not(.primary):enabled:hover { background: white; }
 
+/* Paper is the same color by day and by night, so the album is always light. */
 .book {
+  --background: #f5ead0;
+  --foreground: #35251a;
+  --muted-foreground: #6b553d;
+  --border: #cdb98f;
+
   display: grid;
   grid-template-columns: clamp(21rem, 30%, 25rem) minmax(0, 1fr);
   width: min(100% - 2rem, 100rem);
