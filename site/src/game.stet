@@ -5,12 +5,12 @@ import extra/undo
 import ./rules/advice { Hint, hint_for, spare_cards }
 import ./rules/board { Board }
 import ./rules/family { Family }
+import ./rules/progress { Attempt, Progress }
 import ./rules/puzzle { Puzzle }
 import ./rules/recipes { recipe_for, recipes }
 import ./rules/tree { Tree }
 import ./rules/words { Word }
 import ./wording
-import ./rules/progress { Attempt, Progress }
 
 pub data Notice { text: Text = "", is_mistake: Bool = false }
 

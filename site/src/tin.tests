@@ -25,7 +25,7 @@ test "the tin shows how each recipe has gone, and opens one" {
   write(tab, "beat")
   tab.click("Recipes")
   expect tab.count(css("dialog li")) == 12
-  expect tab.texts(css("dialog li:nth-child(1) .record span")) == ["1 lost card", "Beat the target"]
+  expect tab.texts(css("dialog li:nth-child(1) .record span")) == ["1 lost card", "Target beaten"]
   expect tab.texts(css("dialog li:nth-child(2) .record")) == ["Begun"]
   tab.click(css("dialog li:nth-child(12) a"))
   expect tab.count(css("dialog")) == 0 and tally(tab) == "0 10 6"

@@ -18,7 +18,7 @@ test "a finished tree is stamped with how it compares to the target" {
     ),
     (
       "milt",
-      "Joined with 1 lost card, which is 1 under the target. You know words that she never did. / Beat the target",
+      "Joined with 1 lost card, which is 1 under the target. That one goes on the fridge. / Target beaten",
     ),
   )
   tab = open_tab("/")

@@ -67,7 +67,7 @@ pub fn finished(puzzle: Puzzle, family: Family) -> Text {
     :over_target =>
       "{joined}, which is {gap} over the target. Could more cousins share an ancestor?"
     :on_target => "{joined}, right on target. Grandmother would be proud."
-    :under_target => "{joined}, which is {gap} under the target. You know words that she never did."
+    :under_target => "{joined}, which is {gap} under the target. That one goes on the fridge."
   }
 }
 

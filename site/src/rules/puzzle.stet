@@ -61,7 +61,7 @@ pub fn Puzzle.rare_solution(self) -> Family? {
 pub table Standing | label: Str {
   over_target      | "All joined"
   on_target        | "On target"
-  under_target     | "Beat the target"
+  under_target     | "Target beaten"
 }
 
 pub fn Puzzle.standing(self, family: Family) -> Standing {
