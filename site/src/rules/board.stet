@@ -3,7 +3,7 @@
 import ./family { Family }
 import ./lineage { is_complete, stays_together, tree_around }
 import ./tree { Tree }
-import ./words { Word, differs_by_one_letter, is_slip }
+import ./words { Word, differs_by_one_letter, has_no_repeats, is_slip }
 
 pub type Refusal = already_here | no_neighbor
 
@@ -11,14 +11,19 @@ pub type Board { pub readonly cousins: List<Word>, pub readonly lost: List<Word>
   claim @cousins.size > 0
   // No word is on two cards.
   claim every word in @lost { not @cousins.has(word) }
-  claim every later in 0..@lost.size {
-    every earlier in 0..later { @lost[earlier] != @lost[later] }
-  }
+  claim has_no_repeats(@lost)
 
 // Lays out the given lost cards, whether or not they link up, and skips any repeats.
 pub fn Board.new(cousins: [Word], lost: [Word] = []) -> Board {
   require cousins.size > 0
   claim result.cousins == cousins
+  claim every word in lost { result.has(word) }
+  claim every word in result.lost { lost.has(word) }
+
+  // With nothing to skip, the cards keep their order too.
+  claim if has_no_repeats(lost) and (every word in lost { not cousins.has(word) }) {
+    result.lost == lost
+  }
 
   var board = Board { cousins, lost: [] }
   for word in lost {
@@ -50,8 +55,8 @@ pub fn Board.add(edit self, word: Word) {
 
 // A cousin's card can't be taken away.
 pub fn Board.remove(edit self, word: Word) {
-  claim @cousins == old @cousins and not @lost.has(word)
-  claim every other in old @lost { other == word or @lost.has(other) }
+  claim @cousins == old @cousins
+  claim @lost == (old @lost).filter(other => other != word)
 
   at = @lost.find(word) else return
   _ = @lost.remove(at)

@@ -37,6 +37,12 @@ pub fn Word.is_everyday(self) -> Bool {
   everyday_spellings.get(at) == @text
 }
 
+pub spec fn has_no_repeats(words: [Word]) -> Bool {
+  every later in 0..words.size {
+    every earlier in 0..later { words[earlier] != words[later] }
+  }
+}
+
 // The rule for a link, as the brief gives it: exactly one letter differs.
 pub spec fn differs_by_one_letter(a: Word, b: Word) -> Bool {
   any changed in 0..word_size {
