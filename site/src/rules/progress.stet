@@ -12,7 +12,11 @@ Attempt is Json
 pub data Progress { attempts: Map<Text, Attempt> = Map() }
 Progress is Json
 
-pub fn Attempt.board(self, cousins: [Word]) -> Board { Board(cousins, lost: known_words(@lost)) }
+pub fn Attempt.board(self, cousins: [Word]) -> Board {
+  claim result.cousins == cousins
+
+  Board(cousins, lost: known_words(@lost))
+}
 
 // The smallest tree that the player has finished.
 pub fn Attempt.best_family(self, cousins: [Word]) -> Family? {
@@ -20,12 +24,25 @@ pub fn Attempt.best_family(self, cousins: [Word]) -> Family? {
 }
 
 pub fn Attempt.record(edit self, board: Board) {
-  @lost = board.lost.map(word => word.text)
+  // The board in play is read back from here after every move.
+  claim @board(board.cousins) == board
+
+  @lost = spellings_of(board.lost)
   family = board.family() else return
   if @best_family(board.cousins) is some(best) and best.score() <= family.score() { return }
   @best = @lost
 }
 
 pub fn Progress.attempt(self, key: Str) -> Attempt { @attempts.get(key) else Attempt {} }
+
+fn spellings_of(cards: [Word]) -> List<Text> {
+  claim known_words(result) == cards
+
+  prove every word in cards { words.find(word.text) == word } by {
+    words.is_found_by_its_text(word)
+  }
+
+  cards.map(word => word.text)
+}
 
 fn known_words(spellings: [Text]) -> List<Word> { spellings.filter_map(text => words.find(text)) }

@@ -11,14 +11,25 @@ fn sorted_words(text: Str) -> List<Text> { text.words().list().map(word => Text(
 
 // The only way to get a Word is to find it in the built-in lists.
 pub type Word { pub readonly text: Text }
-  claim @text.size == word_size and all_spellings.has(@text)
+  claim is_four_capitals(@text) and all_spellings.has(@text)
+
+fn is_four_capitals(text: Str) -> Bool {
+  text.size == word_size and text.bytes.all(letter => letter is 'A'..='Z')
+}
 
 // Capitals and the spaces around the word don't matter.
 pub fn find(typed: Str) -> Word? {
+  claim if result is some(word) { word.text == typed.trim().upper_ascii() }
+  claim every word: Word {
+    if word.text == typed.trim().upper_ascii() { result == word }
+  }
+
   text = typed.trim().upper_ascii()
-  if text.size != word_size or not all_spellings.has(text) { return none }
+  if not is_four_capitals(text) or not all_spellings.has(text) { return none }
   Word { text }
 }
+
+pub proof fn is_found_by_its_text(word: Word) { claim find(word.text) == word }
 
 // Targets and hints keep to these, so that nobody needs a crossword habit to meet them.
 pub fn everyday() -> List<Word> { all().filter(word => word.is_everyday()) }
@@ -26,7 +37,7 @@ pub fn everyday() -> List<Word> { all().filter(word => word.is_everyday()) }
 pub fn all() -> List<Word> {
   var found = List<Word>()
   for text in all_spellings {
-    if text.size == word_size { found.push(Word { text }) }
+    if is_four_capitals(text) { found.push(Word { text }) }
   }
 
   found
