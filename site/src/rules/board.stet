@@ -10,12 +10,12 @@ pub type Refusal = already_here | no_neighbor
 pub type Board { pub readonly cousins: List<Word>, pub readonly lost: List<Word> }
   claim @cousins.size > 0
   // No word is on two cards.
+  claim has_no_repeats(@cousins) and has_no_repeats(@lost)
   claim every word in @lost { not @cousins.has(word) }
-  claim has_no_repeats(@lost)
 
 // Lays out the given lost cards, whether or not they link up, and skips any repeats.
 pub fn Board.new(cousins: [Word], lost: [Word] = []) -> Board {
-  require cousins.size > 0
+  proved require cousins.size > 0 and has_no_repeats(cousins)
   claim result.cousins == cousins
   claim every word in lost { result.has(word) }
   claim every word in result.lost { lost.has(word) }

@@ -3,7 +3,7 @@
 import json { Json }
 import ./board { Board }
 import ./family { Family }
-import ./words { Word }
+import ./words { Word, has_no_repeats }
 
 pub data Attempt { lost: List<Text> = [], best: List<Text> = [] }
 Attempt is Json
@@ -13,6 +13,7 @@ pub data Progress { attempts: Map<Text, Attempt> = Map() }
 Progress is Json
 
 pub fn Attempt.board(self, cousins: [Word]) -> Board {
+  proved require cousins.size > 0 and has_no_repeats(cousins)
   claim result.cousins == cousins
 
   Board(cousins, lost: known_words(@lost))
@@ -20,6 +21,8 @@ pub fn Attempt.board(self, cousins: [Word]) -> Board {
 
 // The smallest tree that the player has finished.
 pub fn Attempt.best_family(self, cousins: [Word]) -> Family? {
+  proved require cousins.size > 0 and has_no_repeats(cousins)
+
   Board(cousins, lost: known_words(@best)).family()
 }
 

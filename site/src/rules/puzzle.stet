@@ -1,7 +1,7 @@
 // A set of cousins that can be joined, along with the tree that sets their target.
 import ./family { Family }
 import ./solver { smallest_family }
-import ./words { Word }
+import ./words { Word, has_no_repeats }
 
 pub const fewest_cousins = 3
 
@@ -13,6 +13,9 @@ pub type Problem = wrong_count | unknown(Text) | repeated(Word) | unjoinable | n
 // The target isn't kept as a number. It's counted from this tree each time that it's shown.
 pub type Puzzle { pub readonly solution: Family }
   claim fewest_cousins <= @solution.cousins.size <= most_cousins
+  claim has_no_repeats(@solution.cousins)
+  // There's something to find.
+  claim any card in @solution.tree.cards { not @solution.cousins.has(card.word) }
 
 pub fn Puzzle.cousins(self) -> read List<Word> { @solution.cousins }
 
@@ -23,6 +26,8 @@ pub fn Puzzle.key(self) -> Text { @cousins().map(word => word.text).join("-") }
 
 // The cousins' words may have spaces, commas or hyphens between them.
 pub fn Puzzle.read(text: Str) -> Puzzle {
+  claim if succeeds { spells(text, result.cousins()) }
+
   cousins = read_cousins(text)
   if not fewest_cousins <= cousins.size <= most_cousins { fail Problem.wrong_count }
 
@@ -35,10 +40,24 @@ pub fn Puzzle.read(text: Str) -> Puzzle {
 }
 
 pub fn Puzzle.try_read(text: Str) -> Puzzle? {
+  claim if result is some(puzzle) { spells(text, puzzle.cousins()) }
+
   Puzzle.read(text) catch _ { return none }
 }
 
+// True if the text has just these words, in this order.
+spec fn spells(text: Str, cousins: [Word]) -> Bool {
+  spellings = text.replace("-", " ").replace(",", " ").word_list()
+  cousins.size == spellings.size
+    and every at, cousin in cousins { cousin.text == spellings[at].trim().upper_ascii() }
+}
+
 fn read_cousins(text: Str) -> List<Word> {
+  claim if succeeds { spells(text, result) and has_no_repeats(result) }
+  claim every asked: List<Word> {
+    if spells(text, asked) and has_no_repeats(asked) { succeeds }
+  }
+
   var cousins = List<Word>()
   spaced = text.replace("-", " ").replace(",", " ")
   for spelling in spaced.words() {

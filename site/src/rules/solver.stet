@@ -4,7 +4,7 @@
 // tree.
 import ./family { Family }
 import ./lineage { tree_around }
-import ./words { Word, word_size }
+import ./words { Word, has_no_repeats, word_size }
 
 // A card costs so much more than a favorite saves that favorites can only break ties.
 const card_cost = 10_000
@@ -19,6 +19,7 @@ data Graph { words: List<Word>, costs: List<Int>, neighbors: List<List<Int>> }
 // Uses only words from the pool and the favorites, and returns none if they can't join the cousins.
 // Among equally small trees, it picks one with the most favorites.
 pub fn smallest_family(cousins: [Word], pool: [Word], favorites: [Word] = []) -> Family? {
+  proved require has_no_repeats(cousins)
   claim if result is some(family) { family.cousins == cousins }
 
   first = try cousins.first()
