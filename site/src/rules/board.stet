@@ -3,7 +3,7 @@
 import ./family { Family }
 import ./lineage { is_complete, stays_together, tree_around }
 import ./tree { Tree }
-import ./words { Word, differs_by_one_letter, has_no_repeats, is_slip }
+import ./words { Word, differs_by_one_letter, has_no_repeats, is_slip, same_words_same_size }
 
 pub type Refusal = already_here | no_neighbor
 
@@ -64,14 +64,43 @@ pub fn Board.remove(edit self, word: Word) {
 
 // One tree for each group of cards that are joined, in the order of their first cousins.
 pub fn Board.trees(self) -> List<Tree> {
+  // Each card is drawn once, and nothing else is.
   claim every word in @cards() {
     any tree in result { tree.has(word) }
   }
 
+  claim every later in 0..result.size {
+    every earlier in 0..later { are_apart(result[earlier], result[later]) }
+  }
+
+  claim every tree in result {
+    every card in tree.cards { @has(card.word) }
+  }
+
+  // Two cards that are a slip apart are never drawn in different trees.
+  claim every tree in result { is_complete(tree, @cards()) }
+
+  // A board is drawn as one tree just when it's finished, and that's the tree that is scored.
+  claim if @family() is some(family) { result == [family.tree] } else { result.size > 1 }
+
   cards = @cards()
   var trees = List<Tree>()
-  for word in cards {
-    if not trees.any(tree => tree.has(word)) { trees.push(tree_around(word, @cousins, cards)) }
+  for at, word in cards {
+    invariant if at == 0 {
+      trees.is_empty()
+    } else {
+      trees.size > 0 and trees[0] == tree_around(@cousins[0], @cousins, cards)
+    }
+
+    invariant every tree in trees { is_complete(tree, cards) }
+    invariant if trees.size > 1 {
+      any card in cards { not trees[0].has(card) }
+    }
+
+    if trees.any(tree => tree.has(word)) { continue }
+    next = tree_around(word, @cousins, cards)
+    prove every tree in trees { are_apart(tree, next) } by { stays_apart(tree, next, word, cards) }
+    trees.push(next)
   }
 
   trees
@@ -79,9 +108,15 @@ pub fn Board.trees(self) -> List<Tree> {
 
 // The finished tree, once every card is a part of it.
 pub fn Board.family(self) -> Family? {
+  // The claims that mention this call rely on it, and a panic here would blank the album.
+  claim never panics except ["deep recursion"]
+
   claim if result is some(family) {
     family.cousins == @cousins and uses_every_card(family.tree, self)
   }
+
+  // The tally counts the board's lost cards, and the stamp and the best count the tree's.
+  claim if result is some(family) { family.score() == @lost.size }
 
   // If there's any way at all to make the cards into one tree, they count as finished.
   claim every solution: Tree {
@@ -99,7 +134,13 @@ pub fn Board.family(self) -> Family? {
   }
 
   if not cards.all(word => tree.has(word)) { return none }
-  Family.of(@cousins, tree)
+  family = try Family.of(@cousins, tree)
+  proof same_words_same_size(family.lost_cards(), @lost)
+  family
+}
+
+spec fn are_apart(tree: Tree, other: Tree) -> Bool {
+  every card in tree.cards { not other.has(card.word) }
 }
 
 spec fn uses_every_card(tree: Tree, board: Board) -> Bool {
@@ -116,5 +157,18 @@ proof fn reaches_every_card(board: Board, solution: Tree, tree: Tree) {
     tree.has(solution.cards[at].word) == tree.has(solution.root())
   } by {
     stays_together(solution, at, tree, board.cards())
+  }
+}
+
+// A tree that's grown from a card outside a complete tree can't reach into it.
+proof fn stays_apart(tree: Tree, next: Tree, outside: Word, pool: [Word]) {
+  require is_complete(tree, pool) and every card in next.cards { pool.has(card.word) }
+  require next.has(outside) and not tree.has(outside)
+  claim are_apart(tree, next)
+
+  prove every at in 0..next.cards.size {
+    tree.has(next.cards[at].word) == tree.has(next.root())
+  } by {
+    stays_together(next, at, tree, pool)
   }
 }

@@ -54,6 +54,16 @@ pub spec fn has_no_repeats(words: [Word]) -> Bool {
   }
 }
 
+pub proof fn same_words_same_size(a: [Word], b: [Word]) {
+  require has_no_repeats(a) and has_no_repeats(b)
+  require every word in a { b.has(word) }
+  require every word in b { a.has(word) }
+  claim a.size == b.size
+
+  pigeonhole(a, word => word, b)
+  pigeonhole(b, word => word, a)
+}
+
 // The rule for a link, as the brief gives it: exactly one letter differs.
 pub spec fn differs_by_one_letter(a: Word, b: Word) -> Bool {
   any changed in 0..word_size {
