@@ -5,7 +5,7 @@ import extra/undo
 import ./rules/advice { Hint, hint_for, spare_cards }
 import ./rules/board { Board }
 import ./rules/family { Family }
-import ./rules/progress { Attempt, Progress }
+import ./rules/progress { Progress }
 import ./rules/puzzle { Puzzle }
 import ./rules/recipes { recipe_for, recipes }
 import ./rules/tree { Tree }
@@ -109,10 +109,7 @@ pub fn start_over() {
 
 pub fn restore_best() {
   best_family = @best else return
-  play(
-    Board(@board.cousins, lost: best_family.lost_cards()),
-    "Your best tree is back in the album.",
-  )
+  play(Board.of(best_family), "Your best tree is back in the album.")
 }
 
 pub fn undo_move() {
@@ -128,7 +125,7 @@ fn play(next: Board, report: Str) {
 
 fn save(next: Board, report: Str) {
   key = @puzzle.key()
-  @saved.change(it => it.attempts.get_or_insert(key, Attempt {}).record(next))
+  @saved.change(it => it.record(key, next))
   tell(Notice { text: report })
 }
 

@@ -33,6 +33,16 @@ pub fn Board.new(cousins: [Word], lost: [Word] = []) -> Board {
   board
 }
 
+// Lays out a finished tree's cards again.
+pub fn Board.of(family: Family) -> Board {
+  claim result.cousins == family.cousins and result.lost == family.lost_cards()
+  claim result.family() is some(again) and again.score() == family.score()
+
+  board = Board(family.cousins, lost: family.lost_cards())
+  prove uses_every_card(family.tree, board)
+  board
+}
+
 pub fn Board.has(self, word: Word) -> Bool { @cousins.has(word) or @lost.has(word) }
 
 pub fn Board.cards(self) -> List<Word> { @cousins + @lost }

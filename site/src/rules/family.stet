@@ -1,12 +1,14 @@
 // A finished family tree, and its score. Every score on the page is read from one of these.
 import ./tree { Tree }
-import ./words { Word }
+import ./words { Word, has_no_repeats }
 
 pub type Family { pub readonly cousins: List<Word>, pub readonly tree: Tree }
+  claim @cousins.size > 0 and has_no_repeats(@cousins)
   claim every cousin in @cousins { @tree.has(cousin) }
 
 // Returns none if a cousin is missing from the tree.
 pub fn Family.of(cousins: [Word], take tree: Tree) -> Family? {
+  proved require cousins.size > 0 and has_no_repeats(cousins)
   claim (result is not none) == every cousin in cousins { tree.has(cousin) }
   claim if result is some(family) { family.cousins == cousins and family.tree == tree }
 
@@ -18,9 +20,7 @@ pub fn Family.of(cousins: [Word], take tree: Tree) -> Family? {
 pub fn Family.lost_cards(self) -> List<Word> {
   claim every word in result { @tree.has(word) and not @cousins.has(word) }
   claim every card in @tree.cards { @cousins.has(card.word) or result.has(card.word) }
-  claim every later in 0..result.size {
-    every earlier in 0..later { result[earlier] != result[later] }
-  }
+  claim has_no_repeats(result)
 
   var lost = List<Word>()
   for card in @tree.cards {

@@ -27,8 +27,7 @@ pub fn Attempt.best_family(self, cousins: [Word]) -> Family? {
 }
 
 pub fn Attempt.record(edit self, board: Board) {
-  // The board in play is read back from here after every move.
-  claim @board(board.cousins) == board
+  claim is_recorded(board, old self, self)
 
   @lost = spellings_of(board.lost)
   family = board.family() else return
@@ -37,6 +36,31 @@ pub fn Attempt.record(edit self, board: Board) {
 }
 
 pub fn Progress.attempt(self, key: Str) -> Attempt { @attempts.get(key) else Attempt {} }
+
+pub fn Progress.record(edit self, key: Str, board: Board) {
+  claim is_recorded(board, old @attempt(key), @attempt(key))
+  claim every other: Text {
+    if other != key { @attempt(other) == old @attempt(other) }
+  }
+
+  @attempts.get_or_insert(key, Attempt {}).record(board)
+}
+
+// The board in play is read back after every move, so it has to come back the same. The best is the
+// smaller of the earlier best and this board's finished tree.
+spec fn is_recorded(board: Board, before: Attempt, after: Attempt) -> Bool {
+  earlier_best = before.best_family(board.cousins)
+  best = after.best_family(board.cousins)
+  after.board(board.cousins) == board
+    and is_no_worse(best, earlier_best)
+    and is_no_worse(best, board.family())
+    and (best == earlier_best or best == board.family())
+}
+
+spec fn is_no_worse(best: Family?, other: Family?) -> Bool {
+  rival = other else return true
+  best is some(family) and family.score() <= rival.score()
+}
 
 fn spellings_of(cards: [Word]) -> List<Text> {
   claim known_words(result) == cards

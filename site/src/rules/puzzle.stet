@@ -13,7 +13,6 @@ pub type Problem = wrong_count | unknown(Text) | repeated(Word) | unjoinable | n
 // The target isn't kept as a number. It's counted from this tree each time that it's shown.
 pub type Puzzle { pub readonly solution: Family }
   claim fewest_cousins <= @solution.cousins.size <= most_cousins
-  claim has_no_repeats(@solution.cousins)
   // There's something to find.
   claim any card in @solution.tree.cards { not @solution.cousins.has(card.word) }
 
