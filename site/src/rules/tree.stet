@@ -63,6 +63,8 @@ fn Tree.add_copies(edit self, source: Int, pool: [Word]) {
 
 // The positions of the cards that were copied from this one.
 pub fn Tree.copies_of(self, source: Int) -> List<Int> {
+  claim result == range_list(0, @cards.size).filter(at => @cards[at].source == source)
+
   var copies = List<Int>()
   for at, card in @cards {
     if card.source == source { copies.push(at) }
@@ -86,5 +88,13 @@ pub fn Tree.generations(self) -> Int { @generation(@cards.size - 1) + 1 }
 
 // Each link, as the word that was copied and the word that it became.
 pub fn Tree.links(self) -> List<(Word, Word)> {
+  // Every card but the root has just one, which comes from its source.
+  claim result.size == @cards.size - 1
+  claim every at in 1..@cards.size {
+    @cards[at].source is some(source) and result[at - 1] == (@cards[source].word, @cards[at].word)
+  }
+
+  claim every link in result { differs_by_one_letter(link.0, link.1) }
+
   @cards.filter_map(card => some((@cards[try card.source].word, card.word)))
 }
