@@ -2,7 +2,7 @@
 import router
 import storage
 import extra/undo
-import ./rules/advice { Hint, hint_for, spare_cards }
+import ./rules/advice { Hint, hint_for, spare_cards, tidied }
 import ./rules/board { Board }
 import ./rules/family { Family }
 import ./rules/progress { Progress }
@@ -88,8 +88,7 @@ pub fn remove_card(word: Word) {
 }
 
 pub fn tidy_up() {
-  kept = @board.lost.filter(word => not @spare.has(word))
-  play(Board(@board.cousins, lost: kept), "Tidied away: {wording.listed(@spare)}.")
+  play(tidied(@board), "Tidied away: {wording.listed(@spare)}.")
 }
 
 // A hint leaves a letter to guess, until it's asked for a second time.

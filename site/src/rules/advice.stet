@@ -26,11 +26,23 @@ fn clue(from: Word, answer: Word) -> Clue {
   Clue { from, place: changed_place(from, answer) else panic("a link is a slip"), answer }
 }
 
-// The most cards that could go while leaving the cousins joined. Until they're joined, there's no
-// telling which cards are spare, so none are.
-pub fn spare_cards(board: Board) -> List<Word> {
-  claim every word in result { board.lost.has(word) }
+// The board without the most cards that could go while leaving the cousins joined. Until they're
+// joined, there's no telling which cards are spare, so none are.
+pub fn tidied(board: Board) -> Board {
+  claim result.cousins == board.cousins
+  claim every word in result.lost { board.lost.has(word) }
 
-  needed = smallest_family(board.cousins, board.lost) else return []
-  board.lost.filter(word => not needed.tree.has(word))
+  // If any card goes, those that are left make a finished tree.
+  claim result == board or result.family() is not none
+
+  needed = smallest_family(board.cousins, board.lost) else return board
+  Board(board.cousins, lost: board.lost.filter(word => needed.tree.has(word)))
+}
+
+// The cards that tidying would take out.
+pub fn spare_cards(board: Board) -> List<Word> {
+  claim result == board.lost.filter(word => not tidied(board).has(word))
+
+  tidy = tidied(board)
+  board.lost.filter(word => not tidy.has(word))
 }

@@ -21,6 +21,11 @@ data Graph { words: List<Word>, costs: List<Int>, neighbors: List<List<Int>> }
 pub fn smallest_family(cousins: [Word], pool: [Word], favorites: [Word] = []) -> Family? {
   proved require has_no_repeats(cousins)
   claim if result is some(family) { family.cousins == cousins }
+  claim if result is some(family) {
+    every card in family.tree.cards {
+      cousins.has(card.word) or pool.has(card.word) or favorites.has(card.word)
+    }
+  }
 
   first = try cousins.first()
   chosen = cousins + try cheapest_words(graph_of(cousins, pool, favorites), cousins.size)
@@ -29,6 +34,8 @@ pub fn smallest_family(cousins: [Word], pool: [Word], favorites: [Word] = []) ->
 
 // The cousins come first, so cousin n is word n.
 fn graph_of(cousins: [Word], pool: [Word], favorites: [Word]) -> Graph {
+  claim every word in result.words { cousins.has(word) or pool.has(word) or favorites.has(word) }
+
   var costs = Map<Word, Int>()
   for word in cousins { costs[word] = 0 }
   for word in favorites { _ = costs.get_or_insert(word, card_cost - 1) }
@@ -53,6 +60,10 @@ fn neighbors_of(words: [Word]) -> List<List<Int>> {
 }
 
 fn cheapest_words(graph: Graph, cousin_count: Int) -> List<Word>? {
+  claim if result is some(chosen) {
+    every word in chosen { graph.words.has(word) }
+  }
+
   // The last cousin is left out of the sets, and is the word where the whole tree is read off.
   last = cousin_count - 1
   if last == 0 { return [] }
