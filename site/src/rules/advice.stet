@@ -1,8 +1,10 @@
 // Help for a player who is stuck, or who has more cards than they need.
-import ./board { Board }
+import ./board { Board, uses_every_card }
+import ./family { Family }
 import ./puzzle { Puzzle }
 import ./solver { smallest_family }
-import ./words { Word, changed_place }
+import ./tree { Tree }
+import ./words { Word, changed_place, differs_by_one_letter, word_size }
 
 // The card to write next is `answer`, which is `from` with the letter at `place` changed.
 pub data Clue { from: Word, place: Int, answer: Word }
@@ -10,6 +12,32 @@ pub type Hint = write(Clue) | tidy_up | nothing_better
 
 // Leads toward a tree that meets the target, and keeps as many of the player's cards as it can.
 pub fn hint_for(puzzle: Puzzle, board: Board) -> Hint {
+  // A hinted word is never refused, and the gap is where it differs from the card that's named.
+  claim if result is :write(next) {
+    board.has(next.from)
+      and not board.has(next.answer)
+      and differs_by_one_letter(next.from, next.answer)
+      and 0 <= next.place < word_size
+      and next.from.text[next.place] != next.answer.text[next.place]
+  }
+
+  claim if result is :write(next) {
+    next.answer.is_everyday() or puzzle.solution.tree.has(next.answer)
+  }
+
+  // The hints never run out while the cousins are apart.
+  claim if result is :nothing_better {
+    if board.family() returns finished { finished is not none }
+  }
+
+  claim if result is :tidy_up {
+    any smaller: Family {
+      smaller.cousins == board.cousins
+        and smaller.score() < board.lost.size
+        and is_on(board, smaller.tree)
+    }
+  }
+
   pool = words.everyday() + puzzle.solution.lost_cards()
   plan = smallest_family(board.cousins, pool, favorites: board.lost)
     else panic("the pool holds the puzzle's own solution")
@@ -19,7 +47,32 @@ pub fn hint_for(puzzle: Puzzle, board: Board) -> Hint {
     if board.has(b) and not board.has(a) { return :write(clue(b, a)) }
   }
 
+  prove every at in 0..plan.tree.cards.size {
+    board.has(plan.tree.cards[at].word) == board.has(plan.tree.root())
+  } by {
+    no_link_leaves(board, plan.tree, at)
+  }
+
+  prove plan.tree.has(board.cousins[0])
+  prove board.has(plan.tree.root())
+  prove is_on(board, plan.tree)
+  proof pigeonhole(plan.lost_cards(), word => word, board.lost)
+  prove if plan.score() >= board.lost.size { uses_every_card(plan.tree, board) }
   if plan.score() < board.lost.size { :tidy_up } else { :nothing_better }
+}
+
+spec fn is_on(board: Board, tree: Tree) -> Bool {
+  every card in tree.cards { board.has(card.word) }
+}
+
+// If no link leads off the board, either all of a tree's cards are on it or none are.
+proof fn no_link_leaves(board: Board, tree: Tree, at: Int) {
+  require 0 <= at < tree.cards.size
+  require every link in tree.links() { board.has(link.0) == board.has(link.1) }
+  claim board.has(tree.cards[at].word) == board.has(tree.root())
+  decreases at
+
+  if tree.cards[at].source is some(source) { no_link_leaves(board, tree, source) }
 }
 
 fn clue(from: Word, answer: Word) -> Clue {

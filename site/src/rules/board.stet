@@ -153,7 +153,7 @@ spec fn are_apart(tree: Tree, other: Tree) -> Bool {
   every card in tree.cards { not other.has(card.word) }
 }
 
-spec fn uses_every_card(tree: Tree, board: Board) -> Bool {
+pub spec fn uses_every_card(tree: Tree, board: Board) -> Bool {
   (every word in board.cards() { tree.has(word) })
     and (every card in tree.cards { board.has(card.word) })
 }
