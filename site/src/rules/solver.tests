@@ -1,5 +1,6 @@
 import random
 import ./helpers { list, spelled, word }
+import ./model { Smallest, are_neighbors, fewest_for_three, smallest_by_trying }
 import ./words
 
 fn lost(cousins: Str, pool: [Word], favorites: Str = "") -> Text? {
@@ -31,36 +32,6 @@ test "a favorite breaks a tie, but never costs a card" {
   expect lost("MALT MILL", words.everyday(), favorites: "SALT SILT SILL") == "MALL"
 }
 
-// The model tries every subset of the pool, and shares no code with the search.
-fn fewest_by_trying(cousins: [Word], pool: [Word]) -> Int? {
-  var counts = List<Int>()
-  for subset in 0..1 << pool.size {
-    var cards = List<Text>()
-    for cousin in cousins { cards.push(cousin.text) }
-    for at, card in pool {
-      if (subset >> at) & 1 == 1 { cards.push(card.text) }
-    }
-
-    if all_joined(cards) { counts.push(cards.size - cousins.size) }
-  }
-
-  counts.min()
-}
-
-fn all_joined(cards: [Text]) -> Bool {
-  var reached: List<Int> = [0], next = 0
-  while next < reached.size {
-    for at, card in cards {
-      changes = [0, 1, 2, 3].count(place => card[place] != cards[reached[next]][place])
-      if changes == 1 and not reached.has(at) { reached.push(at) }
-    }
-
-    next += 1
-  }
-
-  reached.size == cards.size
-}
-
 test "the search matches trying every set of cards" (seed: u32, extra_cousins: u8) {
   var rng = random.new(seed)
   var cards =
@@ -68,5 +39,48 @@ test "the search matches trying every set of cards" (seed: u32, extra_cousins: u
   rng.shuffle(edit cards)
   count = 2 + Int(extra_cousins) % 5
   (cousins, pool) = (cards[..count], cards[count..count + 7])
-  expect smallest_family(cousins, pool).map(it => it.score()) == fewest_by_trying(cousins, pool)
+  expect smallest_family(cousins, pool)?.score() == smallest_by_trying(cousins, pool)?.cards
 }
+
+// These have so few letters between them that there are many loops and ties.
+const crowded_words: List<Word> = words.all().filter(it => {
+  [0, 1, 2, 3].all(place => ["MPS", "AI", "LNR", "EKLT"][place].has(it.text[place]))
+})
+
+// Some favorites are in the pool, some are outside it, and some are cousins.
+test "it matches on larger pools, and keeps the most favorites" (seed: u32, extra_cousins: u8) {
+  var rng = random.new(seed)
+  count = 2 + Int(extra_cousins) % 5
+  var crowd = copy crowded_words
+  rng.shuffle(edit crowd)
+
+  // Cousins who aren't neighbors need more lost cards, so their trees have more forks.
+  var cousins = List<Word>()
+  for card in crowd {
+    if cousins.size < count and not cousins.any(it => are_neighbors(it, card)) {
+      cousins.push(card)
+    }
+  }
+
+  others = crowd.filter(card => not cousins.has(card))[..15]
+  pool = others[..13]
+  favorites = (cousins + others).filter(_ => rng.below(2) == 0)
+  found = smallest_family(cousins, pool, favorites: favorites).map(family => Smallest {
+    cards: family.score(),
+    favorites: family.lost_cards().count(card => favorites.has(card)),
+  })
+
+  expect found == smallest_by_trying(cousins, pool, favorites: favorites)
+}
+
+test "for three cousins, it matches the best meeting place among all the everyday words" {
+  var rng = random.new(each(0..40))
+  everyday = words.everyday()
+  var shuffled = copy everyday
+  rng.shuffle(edit shuffled)
+  cousins = shuffled[..3]
+  expect smallest_family(cousins, everyday)?.score() == fewest_for_three(cousins, everyday)
+}
+
+// No detour can have enough favorites to pay for a card, and no real tree can look unreachable.
+expect words.all().size < card_cost and words.all().size * card_cost < unreachable
