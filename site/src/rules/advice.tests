@@ -1,5 +1,8 @@
+import random
 import ./helpers { list, spelled, word }
+import ./model { are_neighbors, smallest_by_trying }
 import ./recipes { recipes }
+import ./surprise { surprise }
 
 const brief = "MALT SALT MILK MINT SILT"
 
@@ -40,4 +43,108 @@ test "dead ends, strays and detours are spare" {
   expect spelled(spare_cards(board_of("MINK PINK SILK CAKE"))) == "PINK CAKE"
   expect spelled(spare_cards(board_of("MINK SILK MILT"))) == "MINK SILK"
   expect spare_cards(board_of(each("MINK SILK", "MINK PINK", ""))).is_empty()
+}
+
+// Writes cards as an aimless player would, and takes one out now and then.
+fn meddle(edit board: Board, pool: [Word], moves: Int, edit rng: random.Rng) {
+  for _ in 0..moves {
+    card = rng.choice(board.cards()) else panic("there are cousins")
+    if rng.below(5) == 0 {
+      board.remove(card)
+    } else if rng.choice(pool.filter(it => are_neighbors(card, it) and not board.has(it)))
+        is some(next) {
+      board.add(next)
+    }
+  }
+}
+
+// Writes each hinted word, tidies up, and returns the words that were hinted.
+fn follow_hints(puzzle: Puzzle, edit board: Board) -> List<Word> {
+  var hinted = List<Word>()
+  while hint_for(puzzle, board) is :write(next) {
+    board.add(next.answer)
+    hinted.push(next.answer)
+    expect hinted.size <= puzzle.target()
+  }
+
+  // The last hint only mentions spare cards if there's a button to tidy them.
+  expect (hint_for(puzzle, board) == :tidy_up) == not spare_cards(board).is_empty()
+  board = tidied(board)
+  expect hint_for(puzzle, board) == :nothing_better
+  hinted
+}
+
+test "on a dealt puzzle, hints meet the target with everyday words, after any start" {
+  seed = each(0..30)
+  puzzle = surprise(seed)
+  var rng = random.new(seed), board = Board(puzzle.cousins())
+  meddle(edit board, words.everyday(), seed, edit rng)
+  expect follow_hints(puzzle, edit board).all(it => it.is_everyday())
+  expect board.family()?.score() == puzzle.target()
+}
+
+test "a player's rare cards can beat the target, but don't make the hints rare" {
+  seed = each(0..15)
+  puzzle = surprise(seed)
+  rare = puzzle.rare_solution() else puzzle.solution
+  var board = Board.of(rare)
+  for card in rare.lost_cards() {
+    if card.is_everyday() { board.remove(card) }
+  }
+
+  expect follow_hints(puzzle, edit board).all(it => it.is_everyday())
+  expect board.family()?.score() == rare.score()
+}
+
+test "hints ask for no more cards than are missing from some other tree that meets the target" {
+  seed = each(0..15)
+  puzzle = surprise(seed)
+  unused = words.everyday().filter(it => not puzzle.solution.tree.has(it))
+  other = smallest_family(puzzle.cousins(), words.everyday(), favorites: unused)
+    else panic("it's a puzzle")
+  var rng = random.new(seed)
+  kept = other.lost_cards().filter(_ => rng.below(3) > 0)
+  var board = Board(puzzle.cousins(), lost: kept)
+  expect follow_hints(puzzle, edit board).size == puzzle.target() - kept.size
+}
+
+test "a hint gives the rare word that a target needs" {
+  puzzle = Puzzle.read("FERN TORN TEEN")
+  var board = Board(puzzle.cousins())
+  expect spelled(follow_hints(puzzle, edit board)) == "TERN"
+}
+
+// Picks cousins until there are some that only rare words can join.
+fn rare_puzzle(edit rng: random.Rng) -> Puzzle {
+  var all = words.all()
+  loop {
+    rng.shuffle(edit all)
+    puzzle = Puzzle.try_read(spelled(all[..3 + rng.below(3)])) else continue
+    if puzzle.solution.lost_cards().any(it => not it.is_everyday()) { return puzzle }
+  }
+}
+
+test "where the target needs rare words, hints meet it after any start" {
+  seed = each(0..15)
+  var rng = random.new(seed)
+  puzzle = rare_puzzle(edit rng)
+  expect smallest_family(puzzle.cousins(), words.everyday()) is none
+  var board = Board(puzzle.cousins())
+  meddle(edit board, words.all(), seed, edit rng)
+  _ = follow_hints(puzzle, edit board)
+  expect board.family()?.score() == puzzle.target()
+}
+
+test "tidying leaves as few cards as could join the cousins, or all if they're apart" (seed: u32) {
+  var rng = random.new(seed), board = board_of("")
+  meddle(
+    edit board,
+    list("MINK SILK MILT MIST MAST MALL MILL SILL SINK MASK MELT HINT PINK"),
+    1 + rng.below(20),
+    edit rng,
+  )
+  match smallest_by_trying(board.cousins, board.lost) {
+    some(smallest) => expect tidied(board).family()?.score() == smallest.cards
+    none => expect tidied(board) == board
+  }
 }
