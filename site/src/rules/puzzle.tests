@@ -1,4 +1,6 @@
+import random
 import ./helpers { spelled, word }
+import ./model { fewest_for_three }
 
 test "cousins can be written in several ways" {
   puzzle = Puzzle.read(each("beet bean boot", " BEET, Bean,boot ", "BEET-BEAN-BOOT"))
@@ -24,4 +26,20 @@ test "a rare solution is only offered if it's smaller" {
   rare = Puzzle.read("MALT SALT MILK MINT SILT").rare_solution()
   expect rare?.lost_cards() == [word("MILT")]
   expect Puzzle.read("BAKE CARE COKE").rare_solution() is none
+}
+
+test "any three words get the smallest everyday target, or else the smallest, or are refused" {
+  var rng = random.new(each(0..40)), all = words.all()
+  rng.shuffle(edit all)
+  cousins = all[..3]
+  fewest = fewest_for_three(cousins, words.everyday()) else fewest_for_three(cousins, all) else {
+    expect Puzzle.read(spelled(cousins)) fails Problem.unjoinable
+    return
+  }
+
+  puzzle = Puzzle.read(spelled(cousins))
+  expect puzzle.target() == fewest
+
+  // Its key is its address, and names its saved cards.
+  expect Puzzle.read(puzzle.key()) == puzzle
 }
