@@ -39,6 +39,19 @@ test "two tabs share one album, and neither can undo the other's cards" {
   expect first.is_disabled("Undo") and not second.is_disabled("Undo")
 }
 
+test "two tabs on different puzzles take turns, and each keeps its own cards and best" {
+  (first, second) = (open_tab("/"), open_tab("/?cousins=BEET-BEAN-BOOT"))
+  for (mine, theirs) in [("mink", "beat"), ("silk", "boat"), ("hint", "")] {
+    write(first, mine)
+    write(second, theirs)
+  }
+
+  first.reload()
+  second.reload()
+  expect tally(first) == "3 2 1" and best(first) == "2"
+  expect tally(second) == "2 2 1" and best(second) == "2"
+}
+
 test "the game goes on when storage is damaged or full" {
   tab = open_tab("/")
   if each(true, false) {
@@ -74,7 +87,10 @@ test "spare cards count until they're tidied away" {
   expect tab.texts(css(".verdict p"))
     == ["The cousins are all joined, and would be without PINK and HINT."]
   expect tally(tab) == "4 2 1" and best(tab) == "3"
+  tab.click("Hint")
+  expect notice(tab) == "You have every card that you need, and some to spare."
   tab.click("Tidy up")
+  expect notice(tab) == "Tidied away: PINK and HINT."
   expect tally(tab) == "2 2 1" and best(tab) == "2" and not tab.is_visible("Tidy up")
 }
 
