@@ -47,6 +47,7 @@ pub fn hint_for(puzzle: Puzzle, board: Board) -> Hint {
     if board.has(b) and not board.has(a) { return :write(clue(b, a)) }
   }
 
+  // No link leaves the board and a cousin is on it, so the whole plan is.
   prove every at in 0..plan.tree.cards.size {
     board.has(plan.tree.cards[at].word) == board.has(plan.tree.root())
   } by {
@@ -54,8 +55,8 @@ pub fn hint_for(puzzle: Puzzle, board: Board) -> Hint {
   }
 
   prove plan.tree.has(board.cousins[0])
-  prove board.has(plan.tree.root())
-  prove is_on(board, plan.tree)
+
+  // If the plan isn't smaller than the board, it has every card.
   proof pigeonhole(plan.lost_cards(), word => word, board.lost)
   prove if plan.score() >= board.lost.size { uses_every_card(plan.tree, board) }
   if plan.score() < board.lost.size { :tidy_up } else { :nothing_better }

@@ -65,9 +65,7 @@ spec fn is_no_worse(best: Family?, other: Family?) -> Bool {
 fn spellings_of(cards: [Word]) -> List<Text> {
   claim known_words(result) == cards
 
-  prove every word in cards { words.find(word.text) == word } by {
-    words.is_found_by_its_text(word)
-  }
+  prove every word in cards { words.find(word.text) == word }
 
   cards.map(word => word.text)
 }

@@ -29,8 +29,6 @@ pub fn find(typed: Str) -> Word? {
   Word { text }
 }
 
-pub proof fn is_found_by_its_text(word: Word) { claim find(word.text) == word }
-
 // Targets and hints keep to these, so that nobody needs a crossword habit to meet them.
 pub fn everyday() -> List<Word> { all().filter(word => word.is_everyday()) }
 
