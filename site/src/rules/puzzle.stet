@@ -18,7 +18,12 @@ pub type Puzzle { pub readonly solution: Family }
 
 pub fn Puzzle.cousins(self) -> read List<Word> { @solution.cousins }
 
-pub fn Puzzle.target(self) -> Int { @solution.score() }
+pub fn Puzzle.target(self) -> Int {
+  claim result == @solution.tree.cards.count(card => not @cousins().has(card.word))
+  claim result > 0
+
+  @solution.score()
+}
 
 // Names the puzzle in saved games and in links.
 pub fn Puzzle.key(self) -> Text { @cousins().map(word => word.text).join("-") }
