@@ -76,6 +76,7 @@ pub fn Tree.copies_of(self, source: Int) -> List<Int> {
 // The number of links between the root and this card.
 pub fn Tree.generation(self, at: Int) -> Int {
   require 0 <= at < @cards.size
+  claim terminates
   claim 0 <= result <= at
   decreases at
 
