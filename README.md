@@ -26,27 +26,53 @@ keep to the 1,800 everyday ones, unless those can't join the cousins at all. You
 ones too, which is how a target can be beaten.
 
 ## The rules that it keeps
-These are proved, for every input:
-- **Every card is a built-in word, and every link in a tree changes exactly one letter.**
+These are proved of the code in site/src/rules, for every input:
+- **Every card is a built-in word, and every link in a tree changes exactly one letter.** The links
+  that the story and the hints are read from are just the tree's own.
 - **A finished tree connects all the cousins, without a loop.** Each card but the top one has a single
   link to an earlier card. The tree has all of the player's cards and no others, and if those cards can
   be made into one tree in any way, they count as finished.
 - **A shared card counts only once.** No word is in a tree twice, and its score is the number of its
-  cards that aren't a cousin's.
+  cards that aren't a cousin's. For the player's finished tree, that's also the number of lost cards on
+  the board, which the tally counts.
 - **The target comes from a real tree.** A puzzle holds no number, only a finished tree to which the
-  rules above apply. The search just proposes its words. A saved best is also rebuilt from its words.
-- A word is accepted exactly when it's new and one letter from a card. A refusal changes nothing, and
-  taking a card out never takes another with it.
+  rules above apply, and the target is that tree's score. A saved best is also rebuilt from its words.
+- The album's trees hold each card once, and nothing else. Cards that are a slip apart are in the same
+  tree. There's a single tree just when the board is finished, and it's the one that is scored.
+- Typed text finds the built-in word that it spells, in either case, and no other. A word is accepted
+  exactly when it's new and one letter from a card. A refusal changes nothing, and taking a card out
+  changes nothing else.
+- A puzzle that opens has the cousins that were asked for, in order and with no repeats, and needs at
+  least one lost card in its target's tree.
+- A board that's turned into saved words comes back the same, and leaves what's saved under other keys
+  alone. The best is then the smaller of the earlier best and that board's finished tree, so it never
+  gets worse. Laying it out again gives a finished tree with the same score.
+- A hinted word would be accepted, and its gap is at the letter that changes. It's an everyday word or
+  one from the target's tree. A hint only says that nothing's better if the tree is finished, and that
+  cards are spare if fewer of them would join the cousins.
+- Tidying adds no card, and takes out just the ones that it names. If any go, the rest are a finished
+  tree.
+
+The proofs stop here:
+- They're about calls that return. They don't rule out a panic, or a search that never ends.
+- The search just proposes words. That they join the cousins is checked on every call, and no proof
+  says that it finds a tree whenever there is one.
+- None says what game.stet passes to the rules, what a view draws, or what the browser stores.
 
 These are only tested:
-- That no smaller tree of everyday words exists than the target's. The search is compared with trying
-  every set of cards from small pools, and the twelve targets with figures from a separate program.
+- That cousins who can be joined are accepted, and that no smaller tree of everyday words exists than
+  the target's. The search is compared with trying every set of up to fifteen cards, for two to six
+  cousins. On the whole word lists, it's compared with a plain model for three cousins, and with figures
+  from a separate program for the twelve recipes.
+- That the hints lead to the target and keep as many of the player's cards as they can. They're tried on
+  the recipes, on dealt puzzles, and on puzzles whose target needs rare words.
+- That tidying takes out as many cards as it can.
+- That the word lists are read correctly, and which words count as everyday.
 - That the page shows what the rules worked out: the cards, the links, the notes on them, the tally,
-  the stamps, and a target that matches the tree that it shows.
-- That typed text is looked up correctly, that the hints lead to the target, and that tidying leaves
-  the cousins joined.
-- That cards stay on the page and don't overlap.
-- Undo, saving, two tabs at once, and links to puzzles.
+  the stamps, and a target that matches the tree that it shows. Random sessions on the first recipe are
+  compared with a plain list of words after every move.
+- That cards stay on the page and don't overlap, once they've stopped moving.
+- Undo, the browser's storage, two tabs at once, and that a puzzle's address opens the same puzzle.
 
 ## The code
 | In site/src | What it has |
