@@ -124,7 +124,8 @@ fn play(next: Board, report: Str) {
 
 fn save(next: Board, report: Str) {
   key = @puzzle.key()
-  @saved.change(it => it.record(key, next))
+  seen = copy @board
+  @saved.change(it => it.record(key, seen, next))
   tell(Notice { text: report })
 }
 

@@ -26,7 +26,7 @@ pub fn Attempt.best_family(self, cousins: [Word]) -> Family? {
   Board(cousins, lost: known_words(@best)).family()
 }
 
-pub fn Attempt.record(edit self, board: Board) {
+fn Attempt.record(edit self, board: Board) {
   claim is_recorded(board, old self, self)
 
   @lost = spellings_of(board.lost)
@@ -37,7 +37,13 @@ pub fn Attempt.record(edit self, board: Board) {
 
 pub fn Progress.attempt(self, key: Str) -> Attempt { @attempts.get(key) else Attempt {} }
 
-pub fn Progress.record(edit self, key: Str, board: Board) {
+// Saves a move from the board that the player could see to this one.
+pub fn Progress.record(edit self, key: Str, seen: Board, board: Board) {
+  // No saved card is ever lost unless the player had it in front of them.
+  claim every word in (old @attempt(key)).board(board.cousins).lost {
+    seen.has(word) or @attempt(key).board(board.cousins).has(word)
+  }
+
   claim is_recorded(board, old @attempt(key), @attempt(key))
   claim every other: Text {
     if other != key { @attempt(other) == old @attempt(other) }
