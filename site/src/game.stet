@@ -78,7 +78,6 @@ pub fn write_card(typed: Str) -> Bool {
   var next = copy @board
   next.add(word) catch refusal { return refuse(wording.refused(word, refusal, @board)) }
   play(next, wording.added(word, @board))
-  true
 }
 
 pub fn remove_card(word: Word) {
@@ -116,17 +115,23 @@ pub fn undo_move() {
   if @history.undo(edit earlier) { save(earlier, "Undone.") }
 }
 
-fn play(next: Board, report: Str) {
-  if next == @board { return }
+fn play(next: Board, report: Str) -> ignorable Bool {
+  if next == @board { return true }
   @history.record(@board)
   save(next, report)
 }
 
-fn save(next: Board, report: Str) {
+// A tab that the browser had frozen may have missed another's moves, and only finds out here.
+fn save(next: Board, report: Str) -> ignorable Bool {
   key = @puzzle.key()
   seen = copy @board
-  @saved.change(it => it.record(key, seen, next))
+  if not @saved.change(it => it.record(key, seen, next)) {
+    forget_moves()
+    return refuse("Another tab has changed these cards. Have a look, and try again.")
+  }
+
   tell(Notice { text: report })
+  true
 }
 
 fn forget_moves() {

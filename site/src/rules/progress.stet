@@ -37,19 +37,24 @@ fn Attempt.record(edit self, board: Board) {
 
 pub fn Progress.attempt(self, key: Str) -> Attempt { @attempts.get(key) else Attempt {} }
 
-// Saves a move from the board that the player could see to this one.
-pub fn Progress.record(edit self, key: Str, seen: Board, board: Board) {
+// Saves a move from the board that the player could see to this one. Returns false if that's no
+// longer the board that's saved, which means that another tab has played.
+pub fn Progress.record(edit self, key: Str, seen: Board, board: Board) -> Bool {
   // No saved card is ever lost unless the player had it in front of them.
   claim every word in (old @attempt(key)).board(board.cousins).lost {
     seen.has(word) or @attempt(key).board(board.cousins).has(word)
   }
 
-  claim is_recorded(board, old @attempt(key), @attempt(key))
+  claim result == ((old @attempt(key)).board(board.cousins) == seen)
+  claim if result { is_recorded(board, old @attempt(key), @attempt(key)) }
+  claim if not result { identical(self, old self) }
   claim every other: Text {
     if other != key { @attempt(other) == old @attempt(other) }
   }
 
+  if @attempt(key).board(board.cousins) != seen { return false }
   @attempts.get_or_insert(key, Attempt {}).record(board)
+  true
 }
 
 // The board in play is read back after every move, so it has to come back the same. The best is the
