@@ -52,6 +52,26 @@ test "two tabs on different puzzles take turns, and each keeps its own cards and
   expect tally(second) == "2 2 1" and best(second) == "2"
 }
 
+test "undo still brings the cards back after another tab has played a different puzzle" {
+  (first, second) = (open_tab("/"), open_tab("/?cousins=BEET-BEAN-BOOT"))
+  write(first, "mink pink")
+  first.click("Start over")
+  write(second, "beat")
+  expect notice(first) == "A clean page. Undo brings the cards back."
+  first.click("Undo")
+  expect tally(first) == "2 2 2" and tally(second) == "1 2 2"
+}
+
+test "undo still brings the cards back after the open recipe is chosen again" {
+  tab = open_tab(each("/", "/?cousins=malt-salt-milk-mint-silt", "/?cousins=broken"))
+  write(tab, "mink pink")
+  tab.click("Start over")
+  tab.click("Recipes")
+  tab.click(css("dialog li:nth-child(1) a"))
+  tab.click("Undo")
+  expect tally(tab) == "2 2 2"
+}
+
 test "a tab that missed another's moves catches up, and doesn't write over them" {
   tab = open_tab("/")
   write(tab, "mink")
