@@ -27,6 +27,14 @@ fn Model.play(edit self, take lost: List<Word>) {
   if @is_finished() and @lost.size < (@best?.size else Int.max_value()) { @best = @lost }
 }
 
+// Returns false if the word is refused.
+fn Model.write(edit self, word: Word) -> ignorable Bool {
+  cards = @cards()
+  if cards.has(word) or not cards.any(card => are_neighbors(card, word)) { return false }
+  @play(@lost + [word])
+  true
+}
+
 fn count_groups(cards: [Word], are_linked: fn(Word, Word) -> Bool) -> Int {
   var groups = List.filled_by(cards.size, at => at)
   for later, card in cards {
@@ -40,20 +48,28 @@ fn count_groups(cards: [Word], are_linked: fn(Word, Word) -> Bool) -> Int {
   Set.of(groups).size
 }
 
-type Step = write | remove | undo | start_over | tidy_up | back_to_best | show_target | reload
+type Step =
+  | write
+  | remove
+  | undo
+  | start_over
+  | tidy_up
+  | back_to_best
+  | show_target
+  | reload
+  | go_to_same_puzzle
+  | write_in_other_tab
+  | play_other_puzzle
 
 // Writing is the likeliest, so that trees get finished.
-const steps: List<Step> = Step.all + List.filled(7, Step.write) + [Step.remove, :undo]
+const steps: List<Step> = Step.all + List.filled(9, Step.write) + [Step.remove, :undo]
 
 fn take_step(tab: BrowserTab, edit model: Model, edit rng: random.Rng) {
   match rng.choice(steps) else panic("there are steps") {
     :write => {
       word = rng.choice(vocabulary) else panic("there are words")
       write(tab, word.text)
-      cards = model.cards()
-      if not cards.has(word) and cards.any(card => are_neighbors(card, word)) {
-        model.play(model.lost + [word])
-      }
+      model.write(word)
     }
     :remove => {
       word = rng.choice(model.lost) else return
@@ -97,6 +113,24 @@ fn take_step(tab: BrowserTab, edit model: Model, edit rng: random.Rng) {
       tab.reload()
       model.earlier.clear()
     }
+    :go_to_same_puzzle => {
+      tab.click("Recipes")
+      tab.click(css("dialog li:nth-child(1) a"))
+    }
+    :write_in_other_tab => {
+      word = rng.choice(vocabulary) else panic("there are words")
+      other = open_tab("/")
+      write(other, word.text)
+      other.close()
+
+      // An undo here would wipe out the other tab's card.
+      if model.write(word) { model.earlier.clear() }
+    }
+    :play_other_puzzle => {
+      other = open_tab("/?cousins=BEET-BEAN-BOOT")
+      if other.is_enabled("Start over") { other.click("Start over") } else { write(other, "beat") }
+      other.close()
+    }
   }
 }
 
@@ -138,7 +172,7 @@ test "the album, the tally, the stamp and the best follow a plain list of words"
   set_time_limit(120s)
   var rng = random.new(each(0..10)), model = Model {}
   tab = open_tab("/")
-  for _ in 0..40 {
+  for _ in 0..50 {
     take_step(tab, edit model, edit rng)
     expect_shown(tab, model)
   }
