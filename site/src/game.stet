@@ -29,8 +29,10 @@ pub var answer: Family? = none
 var last_hint: Hint? = none
 var history = undo.History<Board>.new()
 
-// After another tab has played, an undo here would wipe out its cards.
-live saved = storage.slot("recipe-card", Progress {}, on.outside_change: forget_moves())
+// The board that the history, the notice and the hint are about.
+var known_board: Board? = none
+
+live saved = storage.slot("recipe-card", Progress {})
 
 pub live recipe = recipe_for(@puzzle.key())
 pub live board = @saved.value.attempt(@puzzle.key()).board(@puzzle.cousins())
@@ -52,10 +54,12 @@ pub live rare_answer: Family? = match @best {
   else => none
 }
 
-task turn_page {
-  restart on @requested
+// The board also changes when a new puzzle opens, or when another tab plays this one. An undo would
+// then wipe out cards that it knows nothing about.
+task follow_board {
+  restart on @board
 
-  forget_moves()
+  if @known_board != @board { forget_moves() }
 }
 
 pub fn link_to(key: Str) -> Href { "?cousins={key}" }
@@ -130,12 +134,14 @@ fn save(next: Board, report: Str) -> ignorable Bool {
     return refuse("Another tab has changed these cards. Have a look, and try again.")
   }
 
+  @known_board = next
   tell(Notice { text: report })
   true
 }
 
 fn forget_moves() {
   @history.clear()
+  @known_board = @board
   tell(Notice {})
 }
 
