@@ -27,4 +27,19 @@ test "a card can be removed with the pointer, whether or not the page is zoomed 
   expect tally(tab) == "0 2 3"
 }
 
+test "a double click on a card's × takes the card out, and doesn't zoom in" {
+  tab = open_tab("/")
+  write(tab, "mink silk")
+  tab.double_click("Remove SILK")
+  expect tally(tab) == "1 2 2" and tab.is_disabled("Zoom out")
+  tab.click("Remove MINK")
+  expect tally(tab) == "0 2 3"
+
+  // On the bare page, it still does.
+  wait(1s)
+  tab.point_at(css(".zoomable-frame"), 20, 20)
+  tab.double_click(css(".zoomable-frame"))
+  expect tab.is_enabled("Zoom out")
+}
+
 test "random clicking and typing never breaks the page" { open_tab("/").run_random_steps(60) }
