@@ -74,7 +74,7 @@ fn take_step(tab: BrowserTab, edit model: Model, edit rng: random.Rng) {
     :remove => {
       word = rng.choice(model.lost) else return
 
-      // A pointer would have to wait for the cards to stop gliding.
+      // A pointer would move the test to Chromium, which is slow. tree_page.tests uses one.
       tab.press_in("Remove {word.text}", "enter")
       model.play(model.lost.filter(other => other != word))
     }

@@ -1,3 +1,4 @@
+import random
 import test_tabs { css, open_tab, wait }
 import ./playing { tally, write }
 
@@ -40,6 +41,21 @@ test "a double click on a card's × takes the card out, and doesn't zoom in" {
   tab.point_at(css(".zoomable-frame"), 20, 20)
   tab.double_click(css(".zoomable-frame"))
   expect tab.is_enabled("Zoom out")
+}
+
+test "however quickly cards are taken out and put back, the whole album stays in view" {
+  set_time_limit(120s)
+  var rng = random.new(each(0..3))
+  tab = open_tab("/")
+  write(tab, "mink silk pink mist")
+  for _ in 0..10 {
+    cross = "Remove {rng.choice(["MINK", "SILK", "PINK", "MIST"]) else panic("there are cards")}"
+    for _ in 0..2 {
+      if rng.below(2) == 0 { tab.click(cross) } else { tab.tap(cross) }
+      expect tab.count(css(".remove")) == 3 and tab.is_disabled("Zoom out")
+      tab.press_in("Undo", "enter")
+    }
+  }
 }
 
 test "random clicking and typing never breaks the page" { open_tab("/").run_random_steps(60) }
