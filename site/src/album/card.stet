@@ -55,6 +55,7 @@ view Corrections(word: Word, slips: [Slip]) {
   </g>
 }
 
+// The frame round the album mustn't hear the press, or it would take two for a double tap and zoom.
 pub view RemoveButton(word: Word, on.press) {
   <g
     class="remove"
@@ -62,6 +63,7 @@ pub view RemoveButton(word: Word, on.press) {
     role="button"
     tabindex="0"
     aria-label="Remove {word.text}"
+    on.pointerdown={event.stop_propagation()}
     on.click={on.press()}
     on.keydown.enter.prevent={on.press()}
     on.keydown.space.prevent={on.press()}
