@@ -73,3 +73,16 @@ test "each link is annotated with its slip, which is stained on one card and rin
   expect tab.count(css("[data-word=SILK] [data-stain]")) == 2
   expect tab.count(css("[data-ring]")) == 6 and tab.count(css("[data-word=SILK] [data-ring]")) == 0
 }
+
+const style: Str = embed "../style.css"
+
+// Stet draws its own notices outside the album, such as the one for a save that failed, and their
+// text is light. A tab can't be asked for a color, so this reads the one style sheet that's global.
+test "the album's paper colors stay off the controls that are outside it" {
+  for line in style.lines() {
+    (before, some(_)) = line.cut('{') else continue
+    for selector in before.split(',') {
+      expect not ["a", "button", "dialog", "input"].has(selector.trim().cut(':').0.cut('.').0)
+    }
+  }
+}
