@@ -21,8 +21,8 @@ html {
 
 body { background: none; }
 
-button:not(.primary) { border: 1px solid #bda274; background: #fbf3df; }
-button:not(.primary):enabled:hover { background: white; }
+:where(.book) button:not(.primary) { border: 1px solid #bda274; background: #fbf3df; }
+:where(.book) button:not(.primary):enabled:hover { background: white; }
 
 /* Paper is the same color by day and by night, so the album is always light. */
 .book {
