@@ -1,6 +1,8 @@
 import random
+import ../rules/advice { spare_cards }
 import ../rules/board { Board }
-import ../rules/helpers { list }
+import ../rules/helpers { list, word }
+import ../rules/progress { Progress }
 import ../rules/words
 
 fn sheet_of(cousins: Str, lost: Str, format: Format = :wide) -> Sheet {
@@ -54,4 +56,14 @@ test "cards stay on the page and apart, and links stay whole" (
         or (spot.at.y - other.at.y).abs() > card_height
     }
   }
+}
+
+// Stet's limit on a test's steps stops any part of this whose work grows as the cube of the cards.
+test "all that a move works out is done in time, with every everyday word on the board" {
+  cousins = list(each("MALT BALL PALE", "MALT UGLY ENVY"))
+  board = Board(cousins, lost: words.everyday())
+  var progress = Progress {}
+  expect progress.record("all", Board(cousins), board)
+  expect spare_cards(board).is_empty() == cousins.has(word("UGLY"))
+  expect lay_out(board.trees(), :wide).spots.size == words.everyday().size
 }
