@@ -58,7 +58,7 @@ test "cards stay on the page and apart, and links stay whole" (
   }
 }
 
-// Stet's limit on a test's steps stops any part of this whose work grows as the cube of the cards.
+// Nothing limits a player's cards. Stet fails the test if this takes too many steps.
 test "all that a move works out is done in time, with every everyday word on the board" {
   cousins = list(each("MALT BALL PALE", "MALT UGLY ENVY"))
   board = Board(cousins, lost: words.everyday())

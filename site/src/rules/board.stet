@@ -119,7 +119,7 @@ pub fn Board.trees(self) -> List<Tree> {
 // The finished tree, once every card is a part of it.
 pub fn Board.family(self) -> Family? {
   // The claims that mention this call rely on it, and a panic here would blank the album.
-  claim never panics except ["deep recursion"]
+  claim never panics
 
   claim if result is some(family) {
     family.cousins == @cousins and uses_every_card(family.tree, self)

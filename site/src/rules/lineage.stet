@@ -1,7 +1,7 @@
 // Decides which card goes at the top of a tree. A link has no direction as far as the rules go, so
 // this only changes how the tree is drawn and how its story is told.
 import ./tree { Tree, grow }
-import ./words { Word, differs_by_one_letter }
+import ./words { Word, differs_by_one_letter, is_slip }
 
 // True if no word of the pool could be linked to the tree, but isn't.
 pub spec fn is_complete(tree: Tree, pool: [Word]) -> Bool {
@@ -31,21 +31,57 @@ fn founder(group: Tree, cousins: [Word]) -> Int {
   claim 0 <= result < group.cards.size
 
   words = group.words()
-  is_lone = words.count(word => cousins.has(word)) == 1
+  neighbors = words.map(word => positions_where(words, other => is_slip(word, other)))
+  held = positions_where(words, word => cousins.has(word))
   var best = 0, best_rank = (Int.max_value(), true)
-  for at, card in group.cards {
-    tree = grow(card.word, words)
-    reach = furthest_cousin(tree, cousins)
-    rank = (if is_lone { -reach } else { tree.generations() }, cousins.has(card.word))
+  for at, word in words {
+    generations = generations_from(at, neighbors)
+    latest = generations.max() else panic("a tree has a card")
+    height = if held is [lone] { -generations[lone] } else { latest }
+    rank = (height, cousins.has(word))
     if rank < best_rank { (best, best_rank) = (at, rank) }
   }
 
   best
 }
 
-fn furthest_cousin(tree: Tree, cousins: [Word]) -> Int {
-  at = tree.cards.find_last_where(card => cousins.has(card.word)) else return 0
-  tree.generation(at)
+fn positions_where(words: [Word], is_wanted: fn(Word) -> Bool) -> List<Int> {
+  claim every at in result { 0 <= at < words.size }
+
+  var positions = List<Int>()
+  for at, word in words {
+    if is_wanted(word) { positions.push(at) }
+  }
+
+  positions
+}
+
+// Each card's generation, counting from 1, if this one were at the top. It's much quicker than
+// growing that tree, since it compares no words.
+fn generations_from(top: Int, neighbors: [List<Int>]) -> List<Size> {
+  proved require 0 <= top < neighbors.size
+  proved require every around in neighbors {
+    every at in around { 0 <= at < neighbors.size }
+  }
+
+  claim result.size == neighbors.size
+
+  var generations: List<Size> = List.filled(neighbors.size, 0)
+  var reached: List<Int> = [top]
+  for generation in 1..=neighbors.size {
+    var next = List<Int>()
+    for at in reached {
+      if generations[at] == 0 {
+        generations[at] = generation
+        next.extend(neighbors[at])
+      }
+    }
+
+    if next.is_empty() { break }
+    reached = next
+  }
+
+  generations
 }
 
 // A complete tree holds either all of another tree's cards or none of them.
