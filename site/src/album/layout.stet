@@ -81,7 +81,7 @@ fn shelve(trees: [Tree], most_columns: Int) -> List<Shelf> {
 }
 
 fn scale_for(shelves: [Shelf], format: Format) -> F64 {
-  columns = shelves.map(shelf => shelf.columns).max() else 1
+  columns = shelves.map(shelf => shelf.columns).max() else panic("there are cousins")
   across =
     min((format.width - 2.0 * margin) / (F64(columns) * least_column_pitch), format.largest_scale)
   match format {

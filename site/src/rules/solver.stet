@@ -30,6 +30,7 @@ pub fn smallest_family(cousins: [Word], pool: [Word], favorites: [Word] = []) ->
   first = try cousins.first()
   chosen = cousins + try cheapest_words(graph_of(cousins, pool, favorites), cousins.size)
   Family.of(cousins, tree_around(first, cousins, chosen))
+    else panic("the search's words join the cousins")
 }
 
 // The cousins come first, so cousin n is word n.
