@@ -11,6 +11,21 @@ It's written in Stet, whose pages are experimental. It has only been tried in Ch
     stet test           # runs the tests, a few of them in Chromium
     stet release        # writes the site to site/dist
 
+## Questions for the owner
+The spec doesn't settle these. Each says what the page does today.
+- **Should Undo outlast a reload, or a visit to another puzzle?** It doesn't, so cards that were cleared
+  by Start over are then gone. A best tree is always kept.
+- **Should the tin list surprises and families of your own?** Their cards are saved, but only their
+  address leads back to them. The same words in another order are another puzzle.
+- **Should a target that needs rare words use as few as it can?** It's any smallest tree. For PUNY FUZZ
+  GULP TOTE it has five rare words, where another of the same size has two.
+- **Should a failed save leave a lasting warning?** There's one notice, which can be dismissed. If
+  another tab saves meanwhile, this one saves nothing more until it's reloaded, and then loses its
+  unsaved cards. A save that's damaged opens as an empty album, with no notice.
+- **Should cards jump, where they can't glide in view?** When a move resizes the album, a card can be
+  past its edge for part of the 0.6 s glide, mostly on a phone.
+- **Should the word lists be checked against a dictionary?** They haven't been.
+
 ## How to play
 - Type a four-letter word that's one letter away from any card. The album draws the links itself.
 - Every lost card on the page counts, and the tree is finished when all the cards are in it. The ×
@@ -19,7 +34,9 @@ It's written in Stet, whose pages are experimental. It has only been tried in Ch
   Neither costs anything.
 - **Recipes** has twelve puzzles, a random one, and a place to type three to six words of your own.
   The address names the puzzle, so you can send it to a friend.
-- Your cards and your best tree for each puzzle are kept in the browser.
+- Your cards and your best tree for each puzzle are kept in the browser, and shared by its tabs. A tab
+  that has missed another's moves refuses your next one, and shows you the newer cards.
+- **Undo** goes back to when the puzzle was opened, or to when another tab last changed its cards.
 
 There are about 3,700 built-in words, listed by hand, so a real word may be missing. Targets and hints
 keep to the 1,800 everyday ones, unless those can't join the cousins at all. You may use the rare
@@ -44,6 +61,8 @@ These are proved of the code in site/src/rules, for every input:
   changes nothing else.
 - A puzzle that opens has the cousins that were asked for, in order and with no repeats, and needs at
   least one lost card in its target's tree.
+- A move is saved exactly when the board that it was made on is the one that's saved, and otherwise
+  changes nothing. So a save never drops a card from the album unless it was on that board.
 - A board that's turned into saved words comes back the same, and leaves what's saved under other keys
   alone. The best is then the smaller of the earlier best and that board's finished tree, so it never
   gets worse. Laying it out again gives a finished tree with the same score.
@@ -71,8 +90,11 @@ These are only tested:
 - That the page shows what the rules worked out: the cards, the links, the notes on them, the tally,
   the stamps, and a target that matches the tree that it shows. Random sessions on the first recipe are
   compared with a plain list of words after every move.
-- That cards stay on the page and don't overlap, once they've stopped moving.
-- Undo, the browser's storage, two tabs at once, and that a puzzle's address opens the same puzzle.
+- Which card goes at the top of a tree, and that a move still gets worked out with 1,800 cards.
+- That cards stay on the page and don't overlap, once they've stopped moving, and that pressing a ×
+  never zooms the album.
+- Undo, the browser's storage, two tabs at once, that a puzzle's address opens the same puzzle, and that
+  no two puzzles are saved under one key.
 
 ## The code
 | In site/src | What it has |
