@@ -1,6 +1,10 @@
 // What the page says when the browser's storage lets it down.
+import json
+import random
 import test_tabs { BrowserTab, css, open_tab }
 import ./playing { best, tally, write }
+import ./rules/progress { Progress }
+import ./rules/recipes { recipes }
 
 with test_tabs
 
@@ -42,4 +46,82 @@ test "a tab that can't save because another has keeps the warning, and spares th
   expect tally(first) == "2 2 1" and first.is_visible(unsaved) and not second.is_visible(unsaved)
   second.reload()
   expect tally(second) == "1 2 2"
+}
+
+// Each of these is a slip from a cousin, in the first recipe and in the second.
+const vocabularies: List<List<Text>> = [["MINK", "SILK", "HINT"], ["BEAT", "BOAT", "FEET"]]
+
+fn is_drawn(tab: BrowserTab, word: Str) -> Bool { tab.count(css("[data-word={word}]")) == 1 }
+
+fn write_or_remove(tab: BrowserTab, recipe: Int, edit rng: random.Rng) {
+  word = rng.choice(vocabularies[recipe]) else panic("there are words")
+  if is_drawn(tab, word) { tab.press_in("Remove {word}", "enter") } else { write(tab, word) }
+}
+
+fn saved_text(tab: BrowserTab) -> Text? { tab.stored(:local, "recipe-card") }
+
+// True if a reload would bring back just the cards that are on the page.
+fn shows_what_is_saved(tab: BrowserTab, recipe: Int) -> Bool {
+  progress = json.try_decode<Progress>(saved_text(tab) else "") else Progress {}
+  lost = progress.attempt(recipes[recipe].key).lost
+  vocabularies[recipe].all(word => is_drawn(tab, word) == lost.has(word))
+}
+
+type Step = move | fill_or_free | change_recipe | move_in_other_tab | reload
+
+const steps: List<Step> = Step.all + List.filled(4, Step.move) + [Step.fill_or_free]
+
+// A tab is overtaken when another one saves while it has cards that aren't saved.
+data Session { recipe: Int = 0, is_full: Bool = false, is_overtaken: Bool = false }
+
+fn Session.take_step(edit self, tab: BrowserTab, edit rng: random.Rng) {
+  (was_warned, was_saved) = (tab.is_visible(unsaved), saved_text(tab))
+  step = rng.choice(steps) else panic("there are steps")
+  match step {
+    :move => {
+      if tab.is_enabled("Undo") and rng.below(3) == 0 {
+        tab.click("Undo")
+      } else {
+        write_or_remove(tab, @recipe, edit rng)
+      }
+
+      if @is_overtaken {
+        expect tab.is_visible(unsaved) and saved_text(tab) == was_saved
+      } else if not @is_full {
+        expect not tab.is_visible(unsaved)
+      }
+    }
+    :fill_or_free => {
+      @is_full = not @is_full
+      tab.set_storage_full(@is_full)
+    }
+    :change_recipe => {
+      @recipe = 1 - @recipe
+      choose_recipe(tab, @recipe + 1)
+    }
+    :move_in_other_tab => if not @is_full and not @is_overtaken {
+      recipe = rng.below(2)
+      other = open_tab("/?cousins={recipes[recipe].key}")
+      write_or_remove(other, recipe, edit rng)
+      other.close()
+      @is_overtaken = was_warned
+    }
+    :reload => {
+      tab.reload()
+      @is_overtaken = false
+      expect not tab.is_visible(unsaved)
+    }
+  }
+
+  if step is not :move | :reload { expect tab.is_visible(unsaved) == was_warned }
+}
+
+test "whenever the cards on the page aren't the ones that are saved, the page says so" {
+  set_time_limit(120s)
+  var rng = random.new(each(0..8)), session = Session {}
+  tab = open_tab("/")
+  for _ in 0..40 {
+    session.take_step(tab, edit rng)
+    expect shows_what_is_saved(tab, session.recipe) or tab.is_visible(unsaved)
+  }
 }
