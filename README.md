@@ -19,9 +19,7 @@ The spec doesn't settle these. Each says what the page does today.
   address leads back to them. The same words in another order are another puzzle.
 - **Should a target that needs rare words use as few as it can?** It's any smallest tree. For PUNY FUZZ
   GULP TOTE it has five rare words, where another of the same size has two.
-- **Should a failed save leave a lasting warning?** There's one notice, which can be dismissed. If
-  another tab saves meanwhile, this one saves nothing more until it's reloaded, and then loses its
-  unsaved cards. A save that's damaged opens as an empty album, with no notice.
+- **Should a damaged save be mentioned?** It opens as an empty album, with no notice.
 - **Should cards jump, where they can't glide in view?** When a move resizes the album, a card can be
   past its edge for part of the 0.6 s glide, mostly on a phone.
 - **Should the word lists be checked against a dictionary?** They haven't been.
@@ -36,11 +34,17 @@ The spec doesn't settle these. Each says what the page does today.
   The address names the puzzle, so you can send it to a friend.
 - Your cards and your best tree for each puzzle are kept in the browser, and shared by its tabs. A tab
   that has missed another's moves refuses your next one, and shows you the newer cards.
+- If a save fails, a warning stays under the field, on every puzzle, until a save succeeds. Each move
+  tries again, and saves the earlier ones too.
 - **Undo** goes back to when the puzzle was opened, or to when another tab last changed its cards.
 
 There are about 3,700 built-in words, listed by hand, so a real word may be missing. Targets and hints
 keep to the 1,800 everyday ones, unless those can't join the cousins at all. You may use the rare
 ones too, which is how a target can be beaten.
+
+## Limits
+- If another tab saves while this one has unsaved cards, this one saves nothing more until it's
+  reloaded, so as not to erase the other's. It keeps its warning, and loses those cards at the reload.
 
 ## The rules that it keeps
 These are proved of the code in site/src/rules, for every input:
@@ -93,6 +97,8 @@ These are only tested:
 - Which card goes at the top of a tree, and that a move still gets worked out with 1,800 cards.
 - That cards stay on the page and don't overlap, once they've stopped moving, and that pressing a ×
   never zooms the album.
+- That the page says so whenever its cards failed to save. Random sessions fill and free the storage
+  while another tab plays, and compare the page with what's stored after every step.
 - Undo, the browser's storage, two tabs at once, that a puzzle's address opens the same puzzle, and that
   no two puzzles are saved under one key.
 

@@ -76,7 +76,7 @@ test "each link is annotated with its slip, which is stained on one card and rin
 
 const style: Str = embed "../style.css"
 
-// Stet draws its own notices outside the album, such as the one for a save that failed, and their
+// Stet draws its own notices outside the album, such as the one for a panic, and their
 // text is light. A tab can't be asked for a color, so this reads the one style sheet that's global.
 test "the album's paper colors stay off the controls that are outside it" {
   for line in style.lines() {

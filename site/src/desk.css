@@ -51,6 +51,7 @@
 
 #notice { min-height: 2.7em; color: var(--muted-foreground); font-style: italic; line-height: 1.35; }
 #notice.mistake { color: var(--red-pencil); }
+.card-form .alert { padding: 0.3rem 0.7rem; border-left: 4px solid var(--red-pencil); line-height: 1.25; }
 
 .tally { display: flex; margin: 0; padding: 0.35rem 0; border-block: 3px double var(--border); }
 .tally div { display: flex; flex: 1; flex-direction: column-reverse; text-align: center; }

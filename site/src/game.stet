@@ -32,7 +32,10 @@ var history = undo.History<Board>.new()
 // The board that the history, the notice and the hint are about.
 var known_board: Board? = none
 
-live saved = storage.slot("recipe-card", Progress {})
+live saved = storage.slot("recipe-card", Progress {}, shows_notice: false)
+
+// Every puzzle is in the one slot, so a save that succeeds brings them all up to date.
+pub live is_unsaved = @saved.has_failed
 
 pub live recipe = recipe_for(@puzzle.key())
 pub live board = @saved.value.attempt(@puzzle.key()).board(@puzzle.cousins())
