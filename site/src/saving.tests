@@ -9,6 +9,14 @@ import ./rules/recipes { recipes }
 with test_tabs
 
 const unsaved = "Your latest cards aren’t saved, and will be lost when you leave."
+const unreadable = "Your saved album couldn’t be read, so this one starts empty."
+
+fn saved_text(tab: BrowserTab) -> Text? { tab.stored(:local, "recipe-card") }
+
+fn cut_save_short(tab: BrowserTab, by: Int) {
+  text = saved_text(tab) else panic("a move has been saved")
+  tab.store(:local, "recipe-card", text[..text.size - by])
+}
 
 fn choose_recipe(tab: BrowserTab, number: Int) {
   tab.click("Recipes")
@@ -48,6 +56,19 @@ test "a tab that can't save because another has keeps the warning, and spares th
   expect tally(second) == "1 2 2"
 }
 
+test "a damaged save is reported until a move is saved, and a first visit isn't" {
+  tab = open_tab("/")
+  expect not tab.is_visible(unreadable)
+  write(tab, "mink")
+  cut_save_short(tab, 3)
+  tab.reload()
+  expect tally(tab) == "0 2 3" and tab.is_visible(unreadable)
+  write(tab, "hint")
+  expect not tab.is_visible(unreadable)
+  tab.reload()
+  expect tally(tab) == "1 2 3" and not tab.is_visible(unreadable)
+}
+
 // Each of these is a slip from a cousin, in the first recipe and in the second.
 const vocabularies: List<List<Text>> = [["MINK", "SILK", "HINT"], ["BEAT", "BOAT", "FEET"]]
 
@@ -57,8 +78,6 @@ fn write_or_remove(tab: BrowserTab, recipe: Int, edit rng: random.Rng) {
   word = rng.choice(vocabularies[recipe]) else panic("there are words")
   if is_drawn(tab, word) { tab.press_in("Remove {word}", "enter") } else { write(tab, word) }
 }
-
-fn saved_text(tab: BrowserTab) -> Text? { tab.stored(:local, "recipe-card") }
 
 // True if a reload would bring back just the cards that are on the page.
 fn shows_what_is_saved(tab: BrowserTab, recipe: Int) -> Bool {
