@@ -1,7 +1,7 @@
 // What the page says when the browser's storage lets it down.
 import json
 import random
-import test_tabs { BrowserTab, css, open_tab }
+import test_tabs { BrowserTab, css, open_blank_tab, open_tab }
 import ./playing { best, tally, write }
 import ./rules/progress { Progress }
 import ./rules/recipes { recipes }
@@ -67,6 +67,45 @@ test "a damaged save is reported until a move is saved, and a first visit isn't"
   expect not tab.is_visible(unreadable)
   tab.reload()
   expect tally(tab) == "1 2 3" and not tab.is_visible(unreadable)
+}
+
+test "however a save is damaged, the message outlasts everything but a move that's saved" {
+  set_time_limit(120s)
+  whole = `{"attempts":{"MALT-SALT-MILK-MINT-SILT":{"lost":["MINK"],"best":[]}}}`
+  damaged = each(
+    whole[..each(0, 1, 13, 40, 52, whole.size - 1)],
+    whole[1..],
+    whole + whole,
+    whole.replace(`["MINK"]`, "7"),
+    each("null", "[]", `{"attempts":[]}`),
+  )
+  tab = open_blank_tab()
+  tab.store(:local, "recipe-card", damaged)
+  tab.visit("/")
+  expect tally(tab) == "0 2 3" and tab.is_visible(unreadable) and not tab.is_visible(unsaved)
+  write(tab, "zzzz")
+  tab.click("Hint")
+  tab.reload()
+  choose_recipe(tab, 2)
+  tab.set_storage_full(true)
+  write(tab, "beat")
+  expect tab.is_visible(unreadable) and tab.is_visible(unsaved)
+  tab.set_storage_full(false)
+  write(tab, "boat")
+  expect not tab.is_visible(unreadable) and not tab.is_visible(unsaved)
+}
+
+test "if the save is damaged while the page is open, its cards are unsaved until the next move" {
+  tab = open_blank_tab()
+  tab.store(:local, "recipe-card", each(none, some("[not json")))
+  tab.visit("/")
+  write(tab, "mink")
+  cut_save_short(tab, 3)
+  expect tally(tab) == "1 2 2" and tab.is_visible(unsaved) and not tab.is_visible(unreadable)
+  write(tab, "silk")
+  expect not tab.is_visible(unsaved)
+  tab.reload()
+  expect tally(tab) == "2 2 1"
 }
 
 // Each of these is a slip from a cousin, in the first recipe and in the second.
