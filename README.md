@@ -19,7 +19,6 @@ The spec doesn't settle these. Each says what the page does today.
   address leads back to them. The same words in another order are another puzzle.
 - **Should a target that needs rare words use as few as it can?** It's any smallest tree. For PUNY FUZZ
   GULP TOTE it has five rare words, where another of the same size has two.
-- **Should a damaged save be mentioned?** It opens as an empty album, with no notice.
 - **Should cards jump, where they can't glide in view?** When a move resizes the album, a card can be
   past its edge for part of the 0.6 s glide, mostly on a phone.
 - **Should the word lists be checked against a dictionary?** They haven't been.
@@ -36,6 +35,8 @@ The spec doesn't settle these. Each says what the page does today.
   that has missed another's moves refuses your next one, and shows you the newer cards.
 - If a save fails, a warning stays under the field, on every puzzle, until a save succeeds. Each move
   tries again, and saves the earlier ones too.
+- A damaged save opens as an empty album, and the page says so until a move is saved. If it's damaged
+  while the page is open, the cards stay, with the warning that they aren't saved.
 - **Undo** goes back to when the puzzle was opened, or to when another tab last changed its cards.
 
 There are about 3,700 built-in words, listed by hand, so a real word may be missing. Targets and hints
@@ -99,6 +100,7 @@ These are only tested:
   never zooms the album.
 - That the page says so whenever its cards failed to save. Random sessions fill and free the storage
   while another tab plays, and compare the page with what's stored after every step.
+- That a damaged save is reported.
 - Undo, the browser's storage, two tabs at once, that a puzzle's address opens the same puzzle, and that
   no two puzzles are saved under one key.
 

@@ -28,6 +28,11 @@ view Page() {
           "That link’s words don’t make a puzzle, so here is the first recipe."
         </p>
       }
+      if game.is_album_lost {
+        <p class="alert warning" role="alert">
+          "Your saved album couldn’t be read, so this one starts empty."
+        </p>
+      }
       <RecipeNote on.browse={@is_browsing = true}/>
       <CardForm typed={edit @typed}/>
       <Tally/>

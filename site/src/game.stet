@@ -34,8 +34,17 @@ var known_board: Board? = none
 
 live saved = storage.slot("recipe-card", Progress {}, shows_notice: false)
 
-// Every puzzle is in the one slot, so a save that succeeds brings them all up to date.
-pub live is_unsaved = @saved.has_failed
+// True if the save was damaged when the page opened, until a move is saved in its place.
+pub var is_album_lost = @saved.is_unreadable
+
+task await_new_album {
+  await until not @saved.is_unreadable
+  @is_album_lost = false
+}
+
+// Every puzzle is in the one slot, so a save that succeeds brings them all up to date. If the save is
+// damaged while the page is open, the slot keeps its cards, but they're no longer stored.
+pub live is_unsaved = @saved.has_failed or (@saved.is_unreadable and not @is_album_lost)
 
 pub live recipe = recipe_for(@puzzle.key())
 pub live board = @saved.value.attempt(@puzzle.key()).board(@puzzle.cousins())
