@@ -28,6 +28,26 @@ test "a rare solution is only offered if it's smaller" {
   expect Puzzle.read("BAKE CARE COKE").rare_solution() is none
 }
 
+// How many lost cards there are, and how many of them are rare.
+fn size_of(family: Family) -> (Int, Int) {
+  (family.score(), family.lost_cards().count(it => not it.is_everyday()))
+}
+
+test "a target's tree has no more rare words than it needs" {
+  (cousins, size) = each(
+    ("PUNY FUZZ GULP TOTE", (10, 2)),
+    ("DOUR WISH CAKE TUFT PEAR", (12, 1)),
+    ("SNOB NODE SHOP LION", (8, 1)),
+    ("JUDO TALK PEWS", (9, 2)),
+  )
+  expect size_of(Puzzle.read(cousins).solution) == size
+}
+
+test "nor has the tree that beats the last recipe's target" {
+  puzzle = Puzzle.read("PLUM CRAB FOAM PEEL SEED SLUG")
+  expect size_of(puzzle.solution) == (10, 0) and puzzle.rare_solution().map(size_of) == (8, 2)
+}
+
 test "any three words get the smallest everyday target, or else the smallest, or are refused" {
   var rng = random.new(each(0..40)), all = words.all()
   rng.shuffle(edit all)
