@@ -1,6 +1,6 @@
 import random
 import ./helpers { spelled, word }
-import ./model { fewest_for_three }
+import ./model { smallest_for_three }
 
 test "cousins can be written in several ways" {
   puzzle = Puzzle.read(each("beet bean boot", " BEET, Bean,boot ", "BEET-BEAN-BOOT"))
@@ -48,17 +48,20 @@ test "nor has the tree that beats the last recipe's target" {
   expect size_of(puzzle.solution) == (10, 0) and puzzle.rare_solution().map(size_of) == (8, 2)
 }
 
-test "any three words get the smallest everyday target, or else the smallest, or are refused" {
+test "any three words get the smallest answers, with the fewest rare words, or are refused" {
   var rng = random.new(each(0..40)), all = words.all()
   rng.shuffle(edit all)
   cousins = all[..3]
-  fewest = fewest_for_three(cousins, words.everyday()) else fewest_for_three(cousins, all) else {
+  of_all = smallest_for_three(cousins, all) else {
     expect Puzzle.read(spelled(cousins)) fails Problem.unjoinable
     return
   }
 
   puzzle = Puzzle.read(spelled(cousins))
-  expect puzzle.target() == fewest
+  target = smallest_for_three(cousins, words.everyday()) else of_all
+  expect puzzle.target() == target.cards and size_of(puzzle.solution) == (target.cards, target.rare)
+  expect puzzle.rare_solution().map(size_of)
+    == if of_all.cards < target.cards { some((of_all.cards, of_all.rare)) } else { none }
 
   // Its key is its address, and names its saved cards.
   expect Puzzle.read(puzzle.key()) == puzzle

@@ -1,6 +1,6 @@
 import random
 import ./helpers { list, spelled, word }
-import ./model { Smallest, are_neighbors, fewest_for_three, smallest_by_trying }
+import ./model { are_neighbors, measure, smallest_by_trying, smallest_for_three }
 import ./words
 
 fn lost(cousins: Str, pool: [Word], favorites: Str = "") -> Text? {
@@ -48,7 +48,10 @@ const crowded_words: List<Word> = words.all().filter(it => {
 })
 
 // Some favorites are in the pool, some are outside it, and some are cousins.
-test "it matches on larger pools, and keeps the most favorites" (seed: u32, extra_cousins: u8) {
+test "on larger pools, it has the most favorites and then the fewest rare words" (
+  seed: u32,
+  extra_cousins: u8,
+) {
   var rng = random.new(seed)
   count = 2 + Int(extra_cousins) % 5
   var crowd = copy crowded_words
@@ -65,11 +68,8 @@ test "it matches on larger pools, and keeps the most favorites" (seed: u32, extr
   others = crowd.filter(card => not cousins.has(card))[..15]
   pool = others[..13]
   favorites = (cousins + others).filter(_ => rng.below(2) == 0)
-  found = smallest_family(cousins, pool, favorites: favorites).map(family => Smallest {
-    cards: family.score(),
-    favorites: family.lost_cards().count(card => favorites.has(card)),
-  })
-
+  found = smallest_family(cousins, pool, favorites: favorites)
+    .map(family => measure(family.lost_cards(), favorites: favorites))
   expect found == smallest_by_trying(cousins, pool, favorites: favorites)
 }
 
@@ -79,7 +79,7 @@ test "for three cousins, it matches the best meeting place among all the everyda
   var shuffled = copy everyday
   rng.shuffle(edit shuffled)
   cousins = shuffled[..3]
-  expect smallest_family(cousins, everyday)?.score() == fewest_for_three(cousins, everyday)
+  expect smallest_family(cousins, everyday)?.score() == smallest_for_three(cousins, everyday)?.cards
 }
 
 // No detour can have enough favorites to pay for a card, and no real tree can look unreachable.
