@@ -17,8 +17,6 @@ The spec doesn't settle these. Each says what the page does today.
   by Start over are then gone. A best tree is always kept.
 - **Should the tin list surprises and families of your own?** Their cards are saved, but only their
   address leads back to them. The same words in another order are another puzzle.
-- **Should a target that needs rare words use as few as it can?** It's any smallest tree. For PUNY FUZZ
-  GULP TOTE it has five rare words, where another of the same size has two.
 - **Should cards jump, where they can't glide in view?** When a move resizes the album, a card can be
   past its edge for part of the 0.6 s glide, mostly on a phone.
 - **Should the word lists be checked against a dictionary?** They haven't been.
@@ -41,7 +39,9 @@ The spec doesn't settle these. Each says what the page does today.
 
 There are about 3,700 built-in words, listed by hand, so a real word may be missing. Targets and hints
 keep to the 1,800 everyday ones, unless those can't join the cousins at all. You may use the rare
-ones too, which is how a target can be beaten.
+ones too, which is how a target can be beaten. The target's tree, and the one behind **Show me**, have
+the fewest rare lost cards of any tree of their size. The only rare words that a hint gives are those
+in the target's tree.
 
 ## Limits
 - If another tab saves while this one has unsaved cards, this one saves nothing more until it's
@@ -88,6 +88,8 @@ These are only tested:
   the target's. The search is compared with trying every set of up to fifteen cards, for two to six
   cousins. On the whole word lists, it's compared with a plain model for three cousins, and with figures
   from a separate program for the twelve recipes.
+- That an answer has no more rare words than another of its size would need. The search is compared
+  with the same two models, which count rare words too.
 - That the hints lead to the target and keep as many of the player's cards as they can. They're tried on
   the recipes, on dealt puzzles, and on puzzles whose target needs rare words.
 - That tidying takes out as many cards as it can.

@@ -42,8 +42,8 @@ task await_new_album {
   @is_album_lost = false
 }
 
-// Every puzzle is in the one slot, so a save that succeeds brings them all up to date. If the save is
-// damaged while the page is open, the slot keeps its cards, but they're no longer stored.
+// Every puzzle is in the one slot, so a save that succeeds brings them all up to date. If the save
+// is damaged while the page is open, the slot keeps its cards, but they're no longer stored.
 pub live is_unsaved = @saved.has_failed or (@saved.is_unreadable and not @is_album_lost)
 
 pub live recipe = recipe_for(@puzzle.key())

@@ -89,7 +89,8 @@ pub fn tidied(board: Board) -> Board {
   // If any card goes, those that are left make a finished tree.
   claim result == board or result.family() is not none
 
-  needed = smallest_family(board.cousins, board.lost) else return board
+  // The player knows these words, so as favorites the rare ones are as good as any.
+  needed = smallest_family(board.cousins, [], favorites: board.lost) else return board
   Board(board.cousins, lost: board.lost.filter(word => needed.tree.has(word)))
 }
 

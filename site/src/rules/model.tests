@@ -33,7 +33,11 @@ pub fn smallest_by_trying(cousins: [Word], pool: [Word], favorites: [Word] = [])
   for subset in 0..1 << (cards.size - cousins.size) {
     lost = subset << cousins.size
     if is_joined(all_cousins | lost, neighbors) {
-      found.push(Smallest { cards: size_of(lost), favorites: size_of(lost & favored), rare: size_of(lost & rare) })
+      found.push(Smallest {
+        cards: size_of(lost),
+        favorites: size_of(lost & favored),
+        rare: size_of(lost & rare),
+      })
     }
   }
 

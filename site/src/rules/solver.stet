@@ -6,18 +6,18 @@ import ./family { Family }
 import ./lineage { tree_around }
 import ./words { Word, has_no_repeats, word_size }
 
-// A card costs so much more than a favorite saves that favorites can only break ties.
-const card_cost = 10_000
-const unreachable = 1_000_000_000
-
 // How a cheapest tree was made. A word is a position in the graph, and a set of cousins has one bit
 // for each.
 type Step = start | extend(from_word: Int) | merge(some_cousins: Int)
 data Entry { cost: Int, step: Step }
 data Graph { words: List<Word>, costs: List<Int>, neighbors: List<List<Int>> }
 
+// More than any tree can cost.
+fn Graph.unreachable(self) -> Int { @costs.sum() + 1 }
+
 // Uses only words from the pool and the favorites, and returns none if they can't join the cousins.
-// Among equally small trees, it picks one with the most favorites.
+// Among equally small trees, it picks one with the most favorites, and then with the fewest rare
+// words among its other lost cards.
 pub fn smallest_family(cousins: [Word], pool: [Word], favorites: [Word] = []) -> Family? {
   proved require has_no_repeats(cousins)
   claim if result is some(family) { family.cousins == cousins }
@@ -37,10 +37,16 @@ pub fn smallest_family(cousins: [Word], pool: [Word], favorites: [Word] = []) ->
 fn graph_of(cousins: [Word], pool: [Word], favorites: [Word]) -> Graph {
   claim every word in result.words { cousins.has(word) or pool.has(word) or favorites.has(word) }
 
+  // A rare word costs 1 extra. A favorite saves more than all of those, and a card costs more than
+  // all of both, so each can only break ties. Large round numbers would slow a browser down.
+  surcharges = pool.map(word => if word.is_everyday() { 0 } else { 1 })
+  favorite_saving = surcharges.sum() + 1
+  card_cost = (favorites.size + 1) * favorite_saving
+
   var costs = Map<Word, Int>()
   for word in cousins { costs[word] = 0 }
-  for word in favorites { _ = costs.get_or_insert(word, card_cost - 1) }
-  for word in pool { _ = costs.get_or_insert(word, card_cost) }
+  for word in favorites { _ = costs.get_or_insert(word, card_cost - favorite_saving) }
+  for at, word in pool { _ = costs.get_or_insert(word, card_cost + surcharges[at]) }
   words = costs.keys()
   Graph { neighbors: neighbors_of(words), words, costs: costs.values() }
 }
@@ -80,14 +86,14 @@ fn cheapest_words(graph: Graph, cousin_count: Int) -> List<Word>? {
     rows.push(row)
   }
 
-  if rows[everyone][last].cost == unreachable { return none }
+  if rows[everyone][last].cost == graph.unreachable() { return none }
   words_used(rows, everyone, last).map(at => graph.words[at])
 }
 
 // The cheapest trees that fork at each word, with some of the set on one side and the rest on the
 // other.
 fn merged_row(graph: Graph, rows: [List<Entry>], set: Int) -> List<Entry> {
-  var row = List.filled(graph.words.size, Entry { cost: unreachable, step: :start })
+  var row = List.filled(graph.words.size, Entry { cost: graph.unreachable(), step: :start })
   for part in 1..set {
     rest = set - part
     if part & set != part or part > rest { continue }
@@ -103,6 +109,7 @@ fn merged_row(graph: Graph, rows: [List<Entry>], set: Int) -> List<Entry> {
 
 // Extends each tree along chains of slips, until no word can be reached more cheaply.
 fn spread(graph: Graph, edit row: [Entry]) {
+  unreachable = graph.unreachable()
   var waiting = Deque<Int>()
   for at, entry in row {
     if entry.cost < unreachable { waiting.push_back(at) }

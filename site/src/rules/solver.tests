@@ -82,5 +82,9 @@ test "for three cousins, it matches the best meeting place among all the everyda
   expect smallest_family(cousins, everyday)?.score() == smallest_for_three(cousins, everyday)?.cards
 }
 
-// No detour can have enough favorites to pay for a card, and no real tree can look unreachable.
-expect words.all().size < card_cost and words.all().size * card_cost < unreachable
+test "an everyday word breaks a tie, but never costs a card or a favorite" {
+  expect lost("MALT MINT", list("MILT MAST MIST")) == "MILT"
+  expect lost("MALT MINT", list("MILT"), favorites: "MAST MIST") == "MILT"
+  expect lost("MALT MILL", list("MALL"), favorites: "MILT") == "MILT"
+  expect lost("MALT MILL", list(each("MALL MILT", "MILT MALL"))) == "MALL"
+}
