@@ -44,6 +44,20 @@ test "a card that's refused says why, and stays in the field" {
   expect tab.value("Write a lost card") == typed and tab.is_focused("Write a lost card")
 }
 
+test "a double click on Paste it in adds the card, and leaves the news of it" {
+  tab = open_tab("/")
+  write(tab, "mink")
+  tab.type("Write a lost card", "silk")
+  tab.double_click("Paste it in")
+  news = "SILK is one slip from MILK and SILT. The family is whole!"
+  expect tally(tab) == "2 2 1" and notice(tab) == news
+  tab.type("Write a lost card", "  ")
+  tab.press("enter")
+  expect notice(tab) == news
+  write(tab, "cat")
+  expect notice(tab) == "Every card has a word of four letters."
+}
+
 test "the cards that a word would link to light up as it's typed" {
   tab = open_tab("/")
   tab.type("Write a lost card", "mink")
