@@ -58,6 +58,18 @@ test "a double click on Paste it in adds the card, and leaves the news of it" {
   expect notice(tab) == "Every card has a word of four letters."
 }
 
+test "whatever is on show, a blank field only takes the cursor when it's submitted" {
+  tab = open_tab("/")
+  write(tab, "silk")
+  tab.type("Write a lost card", "cat")
+  tab.click(each("Paste it in", "Hint", "Undo", "Show the target’s tree"))
+  tab.type("Write a lost card", each("", "    ", "\u{3000}"))
+  (shown, saved) = (tab.screen(), tab.stored(:local, "recipe-card"))
+  tab.click("Paste it in")
+  expect tab.screen() == shown and tab.stored(:local, "recipe-card") == saved
+  expect tab.is_focused("Write a lost card")
+}
+
 test "the cards that a word would link to light up as it's typed" {
   tab = open_tab("/")
   tab.type("Write a lost card", "mink")
