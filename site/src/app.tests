@@ -31,7 +31,7 @@ test "a shared card counts once, and makes no loop" {
 
 test "a card that's refused says why, and stays in the field" {
   (typed, reason) = each(
-    ("", "Every card has a word of four letters."),
+    ("cat", "Every card has a word of four letters."),
     ("malts", "Every card has a word of four letters."),
     ("mxlt", "MXLT isn’t in Grandmother’s dictionary."),
     ("salt", "SALT is in the album already. One card can serve many cousins."),

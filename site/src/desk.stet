@@ -25,7 +25,8 @@ pub view RecipeNote(on.browse) {
 
 pub view CardForm(edit typed: Text) {
   fn submit() {
-    if game.write_card(@typed) { @typed = "" }
+    // The second half of a double click finds the field empty.
+    if not @typed.is_blank() and game.write_card(@typed) { @typed = "" }
     Window.focus("word")
   }
 
