@@ -118,9 +118,11 @@ test "spare cards count until they're tidied away" {
   tab = open_tab("/")
   write(tab, "mink pink")
   expect not tab.is_visible("Tidy up")
-  write(tab, "silk hint")
+  write(tab, "silk")
+  expect tab.texts(css(".verdict p")) == ["The cousins are all joined. You don’t need PINK."]
+  write(tab, "hint")
   expect tab.texts(css(".verdict p"))
-    == ["The cousins are all joined, and would be without PINK and HINT."]
+    == ["The cousins are all joined. You don’t need PINK and HINT."]
   expect tally(tab) == "4 2 1" and best(tab) == "3"
   tab.click("Hint")
   expect notice(tab) == "You have every card that you need, and some to spare."

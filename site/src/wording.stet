@@ -57,7 +57,7 @@ pub fn hinted(hint: Hint, gives_answer: Bool) -> Text {
 }
 
 pub fn spare(cards: [Word]) -> Text {
-  "The cousins are all joined, and would be without {listed(cards)}."
+  "The cousins are all joined. You don’t need {listed(cards)}."
 }
 
 pub fn finished(puzzle: Puzzle, family: Family) -> Text {
