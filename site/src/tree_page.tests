@@ -1,5 +1,5 @@
 import random
-import test_tabs { css, open_tab, wait }
+import test_tabs { BoundingBox, css, open_tab, wait }
 import ./playing { tally, write }
 
 with test_tabs
@@ -55,6 +55,27 @@ test "however quickly cards are taken out and put back, the whole album stays in
       expect tab.count(css(".remove")) == 3 and tab.is_disabled("Zoom out")
       tab.press_in("Undo", "enter")
     }
+  }
+}
+
+fn is_inside(inner: BoundingBox, outer: BoundingBox) -> Bool {
+  inner.x >= outer.x
+    and inner.y >= outer.y
+    and inner.x + inner.width <= outer.x + outer.width
+    and inner.y + inner.height <= outer.y + outer.height
+}
+
+test "Tab brings each × into the frame of an album that's zoomed in" {
+  tab = open_tab("/")
+  tab.resize(each(1280, 390), 800)
+  write(tab, "mink silk hint")
+  for _ in 0..2 { tab.click("Zoom in") }
+  tab.focus(css(".zoomable-frame"))
+  for cross in ["Remove HINT", "Remove MINK", "Remove SILK"] {
+    tab.press("tab")
+    wait(1s)
+    expect tab.is_focused(cross)
+    expect is_inside(tab.bounding_box(cross), tab.bounding_box(css(".zoomable-frame")))
   }
 }
 
