@@ -25,6 +25,7 @@ The spec doesn't settle these. Each says what the page does today.
 - Type a four-letter word that's one letter away from any card. The album draws the links itself.
 - Every lost card on the page counts, and the tree is finished when all the cards are in it. The ×
   takes a card out. Once the cousins are joined, **Tidy up** takes out any that they don't need.
+- The album zooms and pans. A × that gets the focus from the keyboard is brought into view.
 - **Hint** gives a word with a gap, and then the word. **Show the target’s tree** gives a whole answer.
   Neither costs anything.
 - **Recipes** has twelve puzzles, a random one, and a place to type three to six words of your own.
@@ -99,7 +100,8 @@ These are only tested:
   compared with a plain list of words after every move.
 - Which card goes at the top of a tree, and that a move still gets worked out with 1,800 cards.
 - That cards stay on the page and don't overlap, once they've stopped moving, and that pressing a ×
-  never zooms the album.
+  never moves or zooms the album.
+- That a × which gets the focus from the keyboard is wholly in the frame, and isn't covered.
 - That the page says so whenever its cards failed to save. Random sessions fill and free the storage
   while another tab plays, and compare the page with what's stored after every step.
 - That a damaged save is reported.
@@ -112,7 +114,7 @@ These are only tested:
 | rules/ | Words, trees, the player's board, the search, hints and recipes. It has no vars or views |
 | album/ | The layout and the SVG: pen strokes, cards, portraits and stains |
 | game.stet | The state, and what the player can do to it |
-| desk, tree_page, verdict, tin | The views, each with its styles |
+| desk, tree_page, frame, verdict, tin | The views, each with its styles |
 
 It uses Stet's look, dialog, icons, extra/zoomable and extra/undo. It leaves out toasts, since a message
 about a word belongs under the field, and should stay there while the word is corrected.

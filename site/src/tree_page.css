@@ -12,9 +12,6 @@
 .caption p { margin: 0; font-style: italic; }
 .stamp-corner { position: absolute; top: 4rem; left: 6%; font-size: clamp(0.7rem, 1.6vw, 1.4rem); pointer-events: none; }
 
-.frame { position: relative; flex: 1; min-height: 0; }
-.frame :global(.zoomable-frame) { background: none; }
-
 .pencil {
   position: absolute;
   inset: auto 18% 9%;

@@ -1,8 +1,8 @@
 // The album's right page, which shows the player's tree or one of the program's.
-import extra/zoomable { Zoomable }
 import ./album/album { Album }
 import ./album/layout { Format }
 import ./album/stains { PageMarks }
+import ./frame { Frame }
 import ./game
 import ./rules/words { Word }
 import ./verdict { Stamp }
@@ -28,19 +28,17 @@ pub view TreePage(candidate: Word?) {
   <div class="tree-page">
     <PageMarks seed={game.board.cousins[0]}/>
     <div class="caption"><Caption/></div>
-    <div class="frame">
-      <Zoomable key={game.puzzle.key()} label="Album page" most={5.0} fills={@format is :wide}>
-        <Album
-          label={if @is_mine { "Your family tree" } else { "A finished family tree" }}
-          cousins={game.board.cousins}
-          trees={game.shown_trees}
-          format={@format}
-          linked_to={if @is_mine { candidate } else { none }}
-          can_remove={@is_mine}
-          on.remove={game.remove_card(value)}
-        />
-      </Zoomable>
-    </div>
+    <Frame key={game.puzzle.key()} fills={@format is :wide}>
+      <Album
+        label={if @is_mine { "Your family tree" } else { "A finished family tree" }}
+        cousins={game.board.cousins}
+        trees={game.shown_trees}
+        format={@format}
+        linked_to={if @is_mine { candidate } else { none }}
+        can_remove={@is_mine}
+        on.remove={game.remove_card(value)}
+      />
+    </Frame>
     if @is_mine and game.board.lost.is_empty() {
       <p class="pencil">"These are all the cards that survive. What were they copied from?"</p>
     }

@@ -58,6 +58,7 @@ view Corrections(word: Word, slips: [Slip]) {
 // The frame round the album mustn't hear the press, or it would take two for a double tap and zoom.
 pub view RemoveButton(word: Word, on.press) {
   <g
+    id="remove-{word.text}"
     class="remove"
     transform="translate(70 -38)"
     role="button"
