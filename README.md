@@ -11,18 +11,9 @@ It's written in Stet, whose pages are experimental. It has only been tried in Ch
     stet test           # runs the tests, a few of them in Chromium
     stet release        # writes the site to site/dist
 
-## Questions for the owner
-The spec doesn't settle these. Each says what the page does today.
-- **Should Undo outlast a reload, or a visit to another puzzle?** It doesn't, so cards that were cleared
-  by Start over are then gone. A best tree is always kept.
-- **Should the tin list surprises and families of your own?** Their cards are saved, but only their
-  address leads back to them. The same words in another order are another puzzle.
-- **Should cards jump, where they can't glide in view?** When a move resizes the album, a card can be
-  past its edge for part of the 0.6 s glide, mostly on a phone.
-- **Should the word lists be checked against a dictionary?** They haven't been.
-
 ## How to play
 - Type a four-letter word that's one letter away from any card. The album draws the links itself.
+  Submitting a blank field only puts the cursor there.
 - Every lost card on the page counts, and the tree is finished when all the cards are in it. The ×
   takes a card out. Once the cousins are joined, **Tidy up** takes out any that they don't need.
 - The album zooms and pans. A × that gets the focus from the keyboard is brought into view.
@@ -38,15 +29,21 @@ The spec doesn't settle these. Each says what the page does today.
   while the page is open, the cards stay, with the warning that they aren't saved.
 - **Undo** goes back to when the puzzle was opened, or to when another tab last changed its cards.
 
-There are about 3,700 built-in words, listed by hand, so a real word may be missing. Targets and hints
-keep to the 1,800 everyday ones, unless those can't join the cousins at all. You may use the rare
-ones too, which is how a target can be beaten. The target's tree, and the one behind **Show me**, have
-the fewest rare lost cards of any tree of their size. The only rare words that a hint gives are those
-in the target's tree.
+There are about 3,700 built-in words. Targets and hints keep to the 1,800 everyday ones, unless those
+can't join the cousins at all. You may use the rare ones too, which is how a target can be beaten. The
+target's tree, and the one behind **Show me**, have the fewest rare lost cards of any tree of their
+size. The only rare words that a hint gives are those in the target's tree.
 
 ## Limits
 - If another tab saves while this one has unsaved cards, this one saves nothing more until it's
   reloaded, so as not to erase the other's. It keeps its warning, and loses those cards at the reload.
+- Undo doesn't outlast a reload or a visit to another puzzle, so cards that were cleared by Start over
+  are then gone. A best tree is kept.
+- The tin lists only the twelve recipes. The cards of a surprise or a family of your own are saved, but
+  only its address leads back to them. The same words in another order are another puzzle.
+- When a move resizes the album, a card may pass its edge during the 0.6 s glide, mostly on a phone.
+- The word lists were made by hand and haven't been checked against a dictionary, so a real word may be
+  missing.
 
 ## The rules that it keeps
 These are proved of the code in site/src/rules, for every input:
@@ -67,8 +64,9 @@ These are proved of the code in site/src/rules, for every input:
   changes nothing else.
 - A puzzle that opens has the cousins that were asked for, in order and with no repeats, and needs at
   least one lost card in its target's tree.
-- A move is saved exactly when the board that it was made on is the one that's saved, and otherwise
-  changes nothing. So a save never drops a card from the album unless it was on that board.
+- A move is recorded exactly when the board that it was made on is the album's latest, and otherwise
+  changes nothing. So a move never drops a card from the album unless it was on that board. Storing
+  the album in the browser, and the warning when that fails, are only tested.
 - A board that's turned into saved words comes back the same, and leaves what's saved under other keys
   alone. The best is then the smaller of the earlier best and that board's finished tree, so it never
   gets worse. Laying it out again gives a finished tree with the same score.
