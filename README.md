@@ -18,15 +18,18 @@ It's written in Stet, whose pages are experimental. It has only been tried in Ch
   takes a card out. Once the cousins are joined, **Tidy up** takes out any that they don't need.
 - The album zooms and pans. A × that gets the focus from the keyboard is brought into view.
 - **Hint** gives a word with a gap, and then the word. **Show the target’s tree** gives a whole answer.
-  Neither costs anything.
-- **Recipes** has twelve puzzles, a random one, and a place to type three to six words of your own.
-  The address names the puzzle, so you can send it to a friend.
+  Neither adds to your score, but both are remembered as help.
+- **Recipes** has today’s recipe and up to six days before it, twelve more puzzles, a random one, and a
+  place to type three to six words of your own. The address names the puzzle, so you can send it to a
+  friend.
+- **Copy my result** appears once you have a best. It copies a line about that best, and then the
+  puzzle's full address. If the browser refuses, the page shows the text instead.
 - Your cards and your best tree for each puzzle are kept in the browser, and shared by its tabs. A tab
   that has missed another's moves refuses your next one, and shows you the newer cards.
 - If a save fails, a warning stays under the field, on every puzzle, until a save succeeds. Each move
   tries again, and saves the earlier ones too.
-- A damaged save opens as an empty album, and the page says so until a move is saved. If it's damaged
-  while the page is open, the cards stay, with the warning that they aren't saved.
+- A damaged save opens as an empty album, and the page says so until a move or some help is saved. If
+  it's damaged while the page is open, the cards stay, with the warning that they aren't saved.
 - **Undo** goes back to when the puzzle was opened, or to when another tab last changed its cards.
 
 There are about 3,700 built-in words. Targets and hints keep to the 1,800 everyday ones, unless those
@@ -34,13 +37,43 @@ can't join the cousins at all. You may use the rare ones too, which is how a tar
 target's tree, and the one behind **Show me**, have the fewest rare lost cards of any tree of their
 size. The only rare words that a hint gives are those in the target's tree.
 
+### The daily
+- Every date from 1 January 2027 has one puzzle, the same for every player. Its five cousins and its
+  target's tree have only everyday words. The target is 3 on Mondays, and rises to 9 on Sundays. In the
+  first 1,000 days no set of cousins comes twice, or is a recipe's.
+- Today is the date on your device, but never before 1 January 2027. `?day=2027-03-01` opens that date,
+  and `?day=today` today's. A future date or any other value opens today's, and says so. An address
+  that has `?cousins=` too opens those cousins.
+- A puzzle that's open at midnight stays open.
+- A daily's cousins in the same order, opened by `?cousins=`, share its cards, its best and its place in
+  the streak. They're still titled A Loose Leaf, and are copied with that address.
+
+### Help
+- Hints are counted as the different words that they've pointed to, whether by a gap or in full. **Show
+  the target’s tree** and **Show me** count as seeing the answer. Tidy up isn't help.
+- Help belongs to the set of cousins, in any order, and nothing takes it back. It's saved as a move is,
+  with the same warning if that fails. Help alone doesn't make a recipe Begun.
+- A best is marked with the help that was taken before its score was first reached: "unaided", "with 2
+  hints", or "after seeing the answer", which outranks hints. Only a smaller tree gets a new mark. A
+  best that was saved before there were marks has none.
+
+### The streak
+- A day is kept when a move made on that date leaves its daily finished, on or under target, with no
+  answer seen. Hints are allowed. Undo, Tidy up and Back to my best are moves too.
+- A kept day stays kept. Past days earn stamps, but can't be kept.
+- The streak is the number of kept days in a row, ending today, or yesterday if today isn't kept.
+- While today isn't kept but still could be, showing an answer for its cousins, in any order, asks first.
+
 ## Limits
+- The daily, the streak and the marks trust the device's clock and storage. Someone who changes the
+  date, edits or clears what's saved, or looks at the answer in another browser can fool them.
 - If another tab saves while this one has unsaved cards, this one saves nothing more until it's
   reloaded, so as not to erase the other's. It keeps its warning, and loses those cards at the reload.
 - Undo doesn't outlast a reload or a visit to another puzzle, so cards that were cleared by Start over
   are then gone. A best tree is kept.
-- The tin lists only the twelve recipes. The cards of a surprise or a family of your own are saved, but
-  only its address leads back to them. The same words in another order are another puzzle.
+- The tin lists only a week of dailies and the twelve recipes. The cards of an older daily, a surprise
+  or a family of your own are saved, but only its address leads back to them. The same words in another
+  order are another puzzle, with the same help.
 - When a move resizes the album, a card may pass its edge during the 0.6 s glide, mostly on a phone.
 - The word lists were made by hand and haven't been checked against a dictionary, so a real word may be
   missing.
