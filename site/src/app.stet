@@ -1,3 +1,4 @@
+import ./calendar
 import ./desk { CardForm, RecipeNote, Tally, Tools }
 import ./game
 import ./tin { Tin }
@@ -26,6 +27,11 @@ view Page() {
       if game.is_link_broken {
         <p class="alert warning" role="alert">
           "That link’s words don’t make a puzzle, so here is the first recipe."
+        </p>
+      }
+      if calendar.is_day_unknown {
+        <p class="alert warning" role="alert">
+          "There’s no recipe for that day, so here is today’s."
         </p>
       }
       if game.is_album_lost {

@@ -2,8 +2,10 @@
 import router
 import storage
 import extra/undo
+import ./calendar
 import ./rules/advice { Hint, hint_for, spare_cards, tidied }
 import ./rules/board { Board }
+import ./rules/daily
 import ./rules/family { Family }
 import ./rules/progress { Progress }
 import ./rules/puzzle { Puzzle }
@@ -14,8 +16,9 @@ import ./wording
 
 pub data Notice { text: Text = "", is_mistake: Bool = false }
 
-// The address names the cousins, so any puzzle can be bookmarked or sent to a friend.
-live requested = router.query("cousins") else recipes[0].key
+// The address names the cousins or the day, so any puzzle can be bookmarked or sent to a friend.
+live daily_recipe = calendar.day.map(date => daily.recipe_on(date))
+live requested = @daily_recipe?.key else router.query("cousins") else recipes[0].key
 live linked_puzzle = Puzzle.try_read(@requested)
 pub live is_link_broken = @linked_puzzle is none
 
@@ -46,7 +49,7 @@ task await_new_album {
 // is damaged while the page is open, the slot keeps its cards, but they're no longer stored.
 pub live is_unsaved = @saved.has_failed or (@saved.is_unreadable and not @is_album_lost)
 
-pub live recipe = recipe_for(@puzzle.key())
+pub live recipe = @daily_recipe else recipe_for(@puzzle.key())
 pub live board = @saved.value.attempt(@puzzle.key()).board(@puzzle.cousins())
 pub live best = best_for(@puzzle)
 pub live can_undo = @history.can_undo()

@@ -21,3 +21,12 @@ pub fn has_links(tab: BrowserTab, links: Str) -> Bool {
   tab.count(css("[data-link]")) == expected.size
     and expected.all(link => tab.count(css("[data-link={link}]")) == 1)
 }
+
+pub fn title(tab: BrowserTab) -> Text { tab.texts(css(".recipe h2")).join("") }
+
+// True if the album has just these cards, which are written as "MALT-SALT-MILK".
+pub fn has_cards(tab: BrowserTab, key: Str) -> Bool {
+  cards = key.split('-').list()
+  tab.count(css("[data-word]")) == cards.size
+    and cards.all(card => tab.count(css("[data-word={card}]")) == 1)
+}

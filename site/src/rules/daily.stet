@@ -1,5 +1,6 @@
 // The puzzle that each date has.
 import time { Date }
+import ./recipes { Recipe }
 
 pub const first_day = Date { year: 2027, month: 1, day: 1 }
 
@@ -17,4 +18,28 @@ pub fn key_for(date: Date) -> Text {
   cousins = dailies[days % dailies.size].split('-').list()
   first = days / dailies.size % cousins.size
   (cousins[first..] + cousins[..first]).join("-")
+}
+
+pub fn recipe_on(date: Date) -> Recipe {
+  require date >= first_day
+
+  Recipe {
+    title: "{date.day} {time.month_names[date.month - 1]} {date.year}",
+    key: key_for(date),
+    before: "The kitchen calendar says to use up the",
+    after: "before the day is out.",
+  }
+}
+
+// The date that an address asks for, or none if that has no recipe yet, or isn't a date.
+pub fn date_asked(asked: Str, today: Date) -> Date? {
+  require today >= first_day
+  claim if result is some(date) { first_day <= date <= today }
+  claim if asked == "today" { result == today }
+  claim if Date.parse(asked) is some(date) and first_day <= date <= today { result == date }
+  claim if result is some(date) { asked == "today" or Date.parse(asked) == date }
+
+  if asked == "today" { return today }
+  date = try Date.parse(asked)
+  if first_day <= date <= today { date } else { none }
 }
