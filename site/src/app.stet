@@ -15,6 +15,11 @@ view Page() {
     @typed = ""
   }
 
+  fn open_tin() {
+    calendar.look_at_clock()
+    @is_browsing = true
+  }
+
   <main class="book light">
     <div class="notes-page">
       <header>
@@ -39,7 +44,7 @@ view Page() {
           "Your saved album couldn’t be read, so this one starts empty."
         </p>
       }
-      <RecipeNote on.browse={@is_browsing = true}/>
+      <RecipeNote on.browse={open_tin()}/>
       <CardForm typed={edit @typed}/>
       <Tally/>
       <Verdict/>

@@ -2,7 +2,7 @@
 header { display: flex; align-items: center; justify-content: space-between; margin: 0; }
 h2 { margin: 0; font-size: 1.5rem; }
 
-ol {
+nav, ol {
   display: grid;
   grid-template-columns: repeat(auto-fill, minmax(15.5rem, 1fr));
   gap: 0.7rem;
@@ -12,9 +12,14 @@ ol {
 }
 
 li { margin: 0; }
+nav { padding-bottom: 0.9rem; border-bottom: 3px double var(--border); }
+nav a:first-child { grid-column: 1 / -1; background: #f8e9a6; }
+nav a:first-child:hover { rotate: -0.4deg; }
+nav a:first-child strong { font-size: 1.25rem; }
 
 a {
   display: grid;
+  grid-template-rows: auto auto 1fr;
   height: 100%;
   padding: 0.4rem 0.7rem;
   background: #fffaee;
@@ -31,6 +36,8 @@ a small { margin-top: 0.25rem; color: #23407c; font-size: 0.75rem; word-spacing:
 
 .record {
   display: flex;
+  flex-wrap: wrap;
+  gap: 0.2rem 0.5rem;
   align-items: center;
   justify-content: space-between;
   min-height: 1.7rem;
@@ -46,3 +53,9 @@ label { font-size: 1rem; font-weight: bold; }
 input { flex: 1 1 14rem; width: auto; background: #fffaee; text-transform: uppercase; }
 #problem { color: var(--muted-foreground); font-style: italic; }
 #problem.mistake { color: var(--red-pencil); }
+
+/* On a phone, the past days go two abreast, so that the recipes aren't far below. */
+@media (max-width: 600px) {
+  nav { grid-template-columns: repeat(2, minmax(0, 1fr)); gap: 0.5rem; }
+  nav a + a { padding-inline: 0.5rem; font-size: 0.85rem; }
+}

@@ -2,8 +2,10 @@
 import icons { Icon }
 import router
 import widgets/dialog
+import ./calendar
 import ./game
-import ./rules/recipes { Recipe, recipes }
+import ./rules/daily
+import ./rules/recipes { recipes }
 import ./rules/puzzle { Puzzle }
 import ./rules/surprise { surprise }
 import ./verdict { Stamp }
@@ -15,24 +17,54 @@ pub view Tin(on.close) {
       <h2>"The recipe tin"</h2>
       <button class="icon" aria-label="Close" on.click={on.close()}><Icon name={icons.x}/></button>
     </header>
+    <Dailies on.open={on.close()}/>
     <ol>
       for index, recipe in recipes key index {
-        <li><Divider number={index + 1} recipe={recipe} on.open={on.close()}/></li>
+        <li>
+          <Divider
+            title="{index + 1}. {recipe.title}"
+            key_text={recipe.key}
+            link={game.link_to(recipe.key)}
+            on.open={on.close()}
+          />
+        </li>
       }
     </ol>
     <OwnFamily on.open={on.close()}/>
   </dialog.Dialog>
 }
 
-view Divider(number: Int, recipe: Recipe, on.open) {
-  <a
-    href={game.link_to(recipe.key)}
-    aria-current={if recipe.key == game.puzzle.key() { "page" }}
-    on.click={on.open()}
-  >
-    <strong>"{number}. {recipe.title}"</strong>
-    <small>{recipe.key.replace("-", " ")}</small>
-    <span class="record"><Record key_text={recipe.key}/></span>
+view Dailies(on.open) {
+  // After midnight, the address may be today's already, with yesterday's puzzle still open.
+  fn open_today() {
+    calendar.reopen()
+    on.open()
+  }
+
+  <nav aria-label="Daily recipes">
+    <Divider
+      title="Today’s recipe"
+      key_text={daily.key_for(calendar.today)}
+      link={calendar.link_to(calendar.today)}
+      on.open={open_today()}
+    />
+    for date in daily.days_before(calendar.today) key date.day_number() {
+      recipe = daily.recipe_on(date)
+      <Divider
+        title={recipe.title}
+        key_text={recipe.key}
+        link={calendar.link_to(date)}
+        on.open={on.open()}
+      />
+    }
+  </nav>
+}
+
+view Divider(title: Str, key_text: Str, link: Href, on.open) {
+  <a href={link} aria-current={if key_text == game.puzzle.key() { "page" }} on.click={on.open()}>
+    <strong>{title}</strong>
+    <small>{key_text.replace("-", " ")}</small>
+    <span class="record"><Record key_text={key_text}/></span>
   </a>
 }
 

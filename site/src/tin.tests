@@ -1,5 +1,6 @@
-import test_tabs { css, open_tab }
-import ./playing { best, notice, tally, write }
+import clock { FakeClock }
+import test_tabs { css, open_blank_tab, open_tab, wait }
+import ./playing { best, notice, tally, title, write }
 
 with test_tabs
 
@@ -72,4 +73,68 @@ test "a surprise deals five new cousins" {
   tab.click("Recipes")
   tab.click("Surprise me")
   expect tab.is_visible("A Loose Leaf") and tab.count(css("[data-word]")) == 5
+}
+
+const todays_recipe = css("dialog a", showing: "Today’s recipe")
+
+test "the tin begins with today's recipe and the six days before it, each with its record" {
+  tab = open_tab("/")
+  tab.click("Recipes")
+  expect tab.texts(css("dialog a strong"))[..8] == [
+    "Today’s recipe",
+    "28 February 2027",
+    "27 February 2027",
+    "26 February 2027",
+    "25 February 2027",
+    "24 February 2027",
+    "23 February 2027",
+    "1. Sunday Loaf",
+  ]
+  tab.click(todays_recipe)
+  expect title(tab) == "1 March 2027" and tally(tab) == "0 3 3" and tab.count(css("dialog")) == 0
+  write(tab, "peat neat peal")
+  tab.click("Recipes")
+  tab.click(css("dialog a", showing: "28 February 2027"))
+  expect title(tab) == "28 February 2027" and tab.address() == "/?day=2027-02-28"
+  write(tab, "mile")
+  tab.click("Recipes")
+  expect tab.texts(css("nav a:nth-child(1) .record span")) == ["3 lost cards", "On target"]
+  expect tab.texts(css("nav a:nth-child(2)[aria-current] .record")) == ["Begun"]
+  expect tab.texts(css("nav a:nth-child(n + 3) .record")).join("") == ""
+}
+
+test "the tin has no day before 1 January 2027" {
+  (ms, days) = each(
+    (0, "Today’s recipe"),
+    (1_798_970_400_000, "Today’s recipe, 2 January 2027, 1 January 2027"),
+  )
+  with Clock = FakeClock { ms } {
+    tab = open_tab("/")
+    tab.click("Recipes")
+    expect tab.texts(css("nav strong")).join(", ") == days
+  }
+}
+
+test "after midnight, today's recipe is the new day's with no reload, even in a tin left open" {
+  tab = open_blank_tab()
+  wait(14h + 59m)
+  tab.visit("/?day={each("today", "2027-03-01", "2027-03-02")}")
+  is_left_open = each(true, false)
+  if is_left_open { tab.click("Recipes") }
+  wait(2m)
+  if not is_left_open { tab.click("Recipes") }
+  expect tab.texts(css("nav [aria-current] strong")) == ["1 March 2027"]
+  tab.click(todays_recipe)
+  expect title(tab) == "2 March 2027" and tally(tab) == "0 4 5"
+  expect tab.count(css("[role=alert]")) == 0
+}
+
+test "undo still works after the open daily is chosen again, before midnight or after" {
+  tab = open_tab("/?day=today")
+  write(tab, "peat neat")
+  wait(each(0s, 24h))
+  tab.click("Recipes")
+  tab.click(css("nav [aria-current]"))
+  tab.click("Undo")
+  expect title(tab) == "1 March 2027" and tally(tab) == "1 3 3"
 }

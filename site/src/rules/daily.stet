@@ -43,3 +43,10 @@ pub fn date_asked(asked: Str, today: Date) -> Date? {
   date = try Date.parse(asked)
   if first_day <= date <= today { date } else { none }
 }
+
+// Up to six days before today, the latest first.
+pub fn days_before(today: Date) -> List<Date> {
+  claim every date in result { first_day <= date < today }
+
+  [1, 2, 3, 4, 5, 6].filter_map(days => today.plus_days(-days)).filter(date => date >= first_day)
+}
