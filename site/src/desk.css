@@ -58,6 +58,11 @@
 .tally dt { color: var(--muted-foreground); font-size: 0.9rem; }
 .tally dd { margin: 0; font-size: 1.8rem; font-weight: bold; line-height: 1.1; }
 
+/* The mark is penciled beside the best, with the label under both. */
+.tally .best:has(.mark) { flex: 1.7; flex-flow: row wrap; align-items: center; justify-content: center; column-gap: 0.35rem; }
+.tally .best:has(.mark) dt { order: 1; width: 100%; }
+.tally dd.mark { max-width: 4.8rem; color: #23407c; font-size: 0.8rem; font-style: italic; font-weight: normal; text-align: start; }
+
 .tools { display: flex; flex-wrap: wrap; gap: 0.4rem; }
 .tools button { flex: 1 1 auto; }
 

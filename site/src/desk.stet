@@ -2,6 +2,7 @@
 import icons { Icon }
 import ./game
 import ./rules/recipes { number_of }
+import ./wording
 
 pub view RecipeNote(on.browse) {
   <section class="recipe" aria-label="The recipe">
@@ -63,11 +64,14 @@ pub view Tally() {
     <div><dt>"Lost cards"</dt><dd>{game.board.lost.size}</dd></div>
     <div><dt>"Target"</dt><dd>{game.puzzle.target()}</dd></div>
     <div><dt>"Branches"</dt><dd>{game.trees.size}</dd></div>
-    <div>
+    <div class="best">
       <dt>"Your best"</dt>
       <dd>
         if game.best is some(best) { {best.score()} } else { "–" }
       </dd>
+      if game.best is not none and game.mark is some(help) {
+        <dd class="mark">{wording.mark(help)}</dd>
+      }
     </div>
   </dl>
 }

@@ -1,4 +1,5 @@
 // The game in progress, and everything that the player can do to it.
+import json
 import router
 import storage
 import extra/undo
@@ -7,6 +8,7 @@ import ./rules/advice { Hint, hint_for, spare_cards, tidied }
 import ./rules/board { Board }
 import ./rules/daily
 import ./rules/family { Family }
+import ./rules/help { Help }
 import ./rules/progress { Progress }
 import ./rules/puzzle { Puzzle }
 import ./rules/recipes { recipe_for, recipes }
@@ -35,9 +37,10 @@ var history = undo.History<Board>.new()
 // The board that the history, the notice and the hint are about.
 var known_board: Board? = none
 
-live saved = storage.slot("recipe-card", Progress {}, shows_notice: false)
+const album_key = "recipe-card"
+live saved = storage.slot(album_key, Progress {}, shows_notice: false)
 
-// True if the save was damaged when the page opened, until a move is saved in its place.
+// True if the save was damaged when the page opened, until a move or help is saved in its place.
 pub var is_album_lost = @saved.is_unreadable
 
 task await_new_album {
@@ -52,6 +55,7 @@ pub live is_unsaved = @saved.has_failed or (@saved.is_unreadable and not @is_alb
 pub live recipe = @daily_recipe else recipe_for(@puzzle.key())
 pub live board = @saved.value.attempt(@puzzle.key()).board(@puzzle.cousins())
 pub live best = best_for(@puzzle)
+pub live mark = mark_for(@puzzle)
 pub live can_undo = @history.can_undo()
 pub live trees = @board.trees()
 pub live family = @board.family()
@@ -85,6 +89,8 @@ pub fn best_for(other: Puzzle) -> Family? {
   @saved.value.attempt(other.key()).best_family(other.cousins())
 }
 
+pub fn mark_for(other: Puzzle) -> Help? { @saved.value.attempt(other.key()).mark }
+
 // The word that's being typed, if it could become a card.
 pub fn candidate(typed: Str) -> Word? {
   word = try words.find(typed)
@@ -111,12 +117,21 @@ pub fn tidy_up() {
 
 // A hint leaves a letter to guess, until it's asked for a second time.
 pub fn give_hint() {
+  catch_up()
   hint = hint_for(@puzzle, @board)
+  if hint is :write(clue) {
+    take_help(@board.cousins, Help { hinted: Set.of([clue.answer.text]) })
+  }
+
   tell(Notice { text: wording.hinted(hint, @last_hint == hint) })
   @last_hint = hint
 }
 
-pub fn show_answer(shown: Family) { @answer = shown }
+pub fn show_answer(shown: Family) {
+  catch_up()
+  take_help(shown.cousins, Help { has_seen_answer: true })
+  @answer = shown
+}
 
 pub fn hide_answer() { @answer = none }
 
@@ -142,6 +157,7 @@ fn play(next: Board, report: Str) -> ignorable Bool {
 
 // A tab that the browser had frozen may have missed another's moves, and only finds out here.
 fn save(next: Board, report: Str) -> ignorable Bool {
+  if @saved.has_failed { take_stored_help() }
   key = @puzzle.key()
   seen = copy @board
   if not @saved.change(it => it.record(key, seen, next)) {
@@ -152,6 +168,22 @@ fn save(next: Board, report: Str) -> ignorable Bool {
   @known_board = next
   tell(Notice { text: report })
   true
+}
+
+fn take_help(take cousins: List<Word>, take help: Help) {
+  @saved.change(it => it.take_help(cousins, help))
+}
+
+// A slot with unsaved changes stops following the other tabs, but their help still counts here.
+fn take_stored_help() {
+  stored = json.try_decode<Progress>(Storage.get(:local, album_key) else return) else return
+  take_help(@board.cousins, stored.help_on(@board.cousins))
+}
+
+// Saving help brings in any moves that this tab has missed, which would clear it off the page.
+fn catch_up() {
+  @saved.read_again()
+  if @known_board != @board { forget_moves() }
 }
 
 fn forget_moves() {

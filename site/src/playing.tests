@@ -15,6 +15,9 @@ pub fn tally(tab: BrowserTab) -> Text { tab.texts(css(".tally dd"))[..3].join(" 
 
 pub fn best(tab: BrowserTab) -> Text { tab.texts(css(".tally dd"))[3] }
 
+// The best and its mark, such as "2 unaided".
+pub fn marked_best(tab: BrowserTab) -> Text { tab.texts(css(".tally dd"))[3..].join(" ") }
+
 // True if the album shows just these links, which are written as "MALT-SALT SALT-SILT".
 pub fn has_links(tab: BrowserTab, links: Str) -> Bool {
   expected = links.words().list()

@@ -2,7 +2,7 @@
 import json
 import random
 import test_tabs { BrowserTab, css, open_blank_tab, open_tab }
-import ./playing { best, tally, write }
+import ./playing { best, marked_best, tally, write }
 import ./rules/progress { Progress }
 import ./rules/recipes { recipes }
 
@@ -69,7 +69,7 @@ test "a damaged save is reported until a move is saved, and a first visit isn't"
   expect tally(tab) == "1 2 3" and not tab.is_visible(unreadable)
 }
 
-test "however a save is damaged, the message outlasts everything but a move that's saved" {
+test "however a save is damaged, the message outlasts everything but a save that succeeds" {
   set_time_limit(120s)
   whole = `{"attempts":{"MALT-SALT-MILK-MINT-SILT":{"lost":["MINK"],"best":[]}}}`
   damaged = each(
@@ -84,10 +84,10 @@ test "however a save is damaged, the message outlasts everything but a move that
   tab.visit("/")
   expect tally(tab) == "0 2 3" and tab.is_visible(unreadable) and not tab.is_visible(unsaved)
   write(tab, "zzzz")
-  tab.click("Hint")
   tab.reload()
   choose_recipe(tab, 2)
   tab.set_storage_full(true)
+  tab.click("Hint")
   write(tab, "beat")
   expect tab.is_visible(unreadable) and tab.is_visible(unsaved)
   tab.set_storage_full(false)
@@ -106,6 +106,44 @@ test "if the save is damaged while the page is open, its cards are unsaved until
   expect not tab.is_visible(unsaved)
   tab.reload()
   expect tally(tab) == "2 2 1"
+}
+
+test "help takes a damaged save's place, as a move does" {
+  tab = open_blank_tab()
+  tab.store(:local, "recipe-card", "[not json")
+  tab.visit("/")
+  tab.click("Hint")
+  expect not tab.is_visible(unreadable) and not tab.is_visible(unsaved)
+  tab.reload()
+  write(tab, "milt")
+  expect marked_best(tab) == "1 with 1 hint"
+}
+
+test "help that can't be saved is warned of, still counts, and is saved with the next move" {
+  (help, mark) =
+    each(("Hint", "with 1 hint"), ("Show the target’s tree", "after seeing the answer"))
+  tab = open_tab("/")
+  tab.set_storage_full(true)
+  tab.click(help)
+  expect tab.is_visible(unsaved)
+  tab.set_storage_full(false)
+  write(tab, "mink")
+  expect not tab.is_visible(unsaved)
+  tab.reload()
+  write(tab, "silk")
+  expect marked_best(tab) == "2 {mark}"
+}
+
+test "a tab that can't save because another has still counts the other's help" {
+  first = open_tab("/")
+  first.set_storage_full(true)
+  write(first, "mink")
+  first.set_storage_full(false)
+  open_tab("/").click("Show the target’s tree")
+  theirs = saved_text(first)
+  write(first, "silk")
+  expect marked_best(first) == "2 after seeing the answer"
+  expect first.is_visible(unsaved) and saved_text(first) == theirs
 }
 
 // Each of these is a slip from a cousin, in the first recipe and in the second.

@@ -74,7 +74,10 @@ view Record(key_text: Str) {
 
   if @puzzle is some(played) {
     if game.best_for(played) is some(best) {
-      <span>{wording.lost_cards(best.score())}</span>
+      <span>
+        {wording.lost_cards(best.score())}
+        if game.mark_for(played) is some(help) { ", {wording.mark(help)}" }
+      </span>
       <Stamp standing={played.standing(best)}/>
     } else {
       "Begun"

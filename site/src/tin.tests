@@ -26,7 +26,8 @@ test "the tin shows how each recipe has gone, and opens one" {
   write(tab, "beat")
   tab.click("Recipes")
   expect tab.count(css("dialog li")) == 12
-  expect tab.texts(css("dialog li:nth-child(1) .record span")) == ["1 lost card", "Target beaten"]
+  expect tab.texts(css("dialog li:nth-child(1) .record span"))
+    == ["1 lost card, unaided", "Target beaten"]
   expect tab.texts(css("dialog li:nth-child(2) .record")) == ["Begun"]
   tab.click(css("dialog li:nth-child(12) a"))
   expect tab.count(css("dialog")) == 0 and tally(tab) == "0 10 6"
@@ -98,7 +99,7 @@ test "the tin begins with today's recipe and the six days before it, each with i
   expect title(tab) == "28 February 2027" and tab.address() == "/?day=2027-02-28"
   write(tab, "mile")
   tab.click("Recipes")
-  expect tab.texts(css("nav a:nth-child(1) .record span")) == ["3 lost cards", "On target"]
+  expect tab.texts(css("nav a:nth-child(1) .record span")) == ["3 lost cards, unaided", "On target"]
   expect tab.texts(css("nav a:nth-child(2)[aria-current] .record")) == ["Begun"]
   expect tab.texts(css("nav a:nth-child(n + 3) .record")).join("") == ""
 }

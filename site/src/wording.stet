@@ -2,6 +2,7 @@
 import ./album/cousins { owner_of }
 import ./album/slips { Slip }
 import ./rules/family { Family }
+import ./rules/help { Help }
 import ./rules/puzzle { Problem, Puzzle, fewest_cousins, most_cousins }
 import ./rules/advice { Hint }
 import ./rules/board { Board, Refusal }
@@ -15,6 +16,11 @@ pub fn listed(found: [Word]) -> Text {
 }
 
 pub fn lost_cards(count: Int) -> Text { count.with_noun("lost card", "lost cards") }
+
+pub fn mark(help: Help) -> Text {
+  if help.has_seen_answer { return "after seeing the answer" }
+  if help.hinted.is_empty() { "unaided" } else { "with {help.hinted.size.with_noun("hint", "hints")}" }
+}
 
 pub fn not_a_word(typed: Str) -> Text {
   text = typed.trim().upper_ascii()

@@ -3,13 +3,17 @@
 import json { Json }
 import ./board { Board }
 import ./family { Family }
+import ./help { Help, set_key }
 import ./words { Word, has_no_repeats }
 
-pub data Attempt { lost: List<Text> = [], best: List<Text> = [] }
+// `mark` is the help that had been taken when the best's score was first reached. A best that was
+// saved before help was remembered has none.
+pub data Attempt { lost: List<Text> = [], best: List<Text> = [], mark: Help? = none }
 Attempt is Json
 
-// There's an attempt for each puzzle that has been played, under the puzzle's key.
-pub data Progress { attempts: Map<Text, Attempt> = Map() }
+// There's an attempt for each puzzle that has been played, under the puzzle's key. Help is under
+// its cousins' `set_key`, since the same words in another order have the same answers.
+pub data Progress { attempts: Map<Text, Attempt> = Map(), help: Map<Text, Help> = Map() }
 Progress is Json
 
 pub fn Attempt.board(self, cousins: [Word]) -> Board {
@@ -26,16 +30,23 @@ pub fn Attempt.best_family(self, cousins: [Word]) -> Family? {
   Board(cousins, lost: known_words(@best)).family()
 }
 
-fn Attempt.record(edit self, board: Board) {
-  claim is_recorded(board, old self, self)
+fn Attempt.record(edit self, board: Board, help: Help) {
+  claim is_recorded(board, old self, self) and is_marked(board, help, old self, self)
 
   @lost = spellings_of(board.lost)
   family = board.family() else return
   if @best_family(board.cousins) is some(best) and best.score() <= family.score() { return }
   @best = @lost
+  @mark = help
 }
 
 pub fn Progress.attempt(self, key: Str) -> Attempt { @attempts.get(key) else Attempt {} }
+
+pub fn Progress.help_on(self, cousins: [Word]) -> Help { @help.get(set_key(cousins)) else Help {} }
+
+pub fn Progress.take_help(edit self, cousins: [Word], more: Help) {
+  @help.get_or_insert(set_key(cousins), Help {}).add(more)
+}
 
 // Saves a move from the board that the player could see to this one. Returns false if that's no
 // longer the board that's saved, which means that another tab has played.
@@ -47,13 +58,19 @@ pub fn Progress.record(edit self, key: Str, seen: Board, board: Board) -> Bool {
 
   claim result == ((old @attempt(key)).board(board.cousins) == seen)
   claim if result { is_recorded(board, old @attempt(key), @attempt(key)) }
+  claim if result {
+    is_marked(board, old @help_on(board.cousins), old @attempt(key), @attempt(key))
+  }
+
+  claim identical(@help, old @help)
   claim if not result { identical(self, old self) }
   claim every other: Text {
     if other != key { @attempt(other) == old @attempt(other) }
   }
 
   if @attempt(key).board(board.cousins) != seen { return false }
-  @attempts.get_or_insert(key, Attempt {}).record(board)
+  help = @help_on(board.cousins)
+  @attempts.get_or_insert(key, Attempt {}).record(board, help)
   true
 }
 
@@ -66,6 +83,12 @@ spec fn is_recorded(board: Board, before: Attempt, after: Attempt) -> Bool {
     and is_no_worse(best, earlier_best)
     and is_no_worse(best, board.family())
     and (best == earlier_best or best == board.family())
+}
+
+// A score that's new is marked with all the help so far. One that isn't keeps its mark.
+spec fn is_marked(board: Board, help: Help, before: Attempt, after: Attempt) -> Bool {
+  is_new = after.best_family(board.cousins)?.score() != before.best_family(board.cousins)?.score()
+  after.mark == if is_new { some(help) } else { before.mark }
 }
 
 spec fn is_no_worse(best: Family?, other: Family?) -> Bool {

@@ -4,7 +4,10 @@ const brief = "MALT SALT MILK MINT SILT"
 
 fn best_after(boards: [Str]) -> Text? {
   var attempt = Attempt {}
-  for lost in boards { attempt.record(Board(list(brief), lost: list(lost))) }
+  for lost in boards {
+    attempt.record(Board(list(brief), lost: list(lost)), Help {})
+  }
+
   spelled((try attempt.best_family(list(brief))).lost_cards())
 }
 
