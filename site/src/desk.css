@@ -25,6 +25,7 @@
   line-height: 1.6rem;
 }
 
+.recipe footer { margin: 0.3rem 0 -0.25rem; font-size: 0.9rem; line-height: 1.2; text-align: end; }
 .recipe strong { color: var(--red-pencil); letter-spacing: 0.08em; }
 
 .blot {

@@ -2,6 +2,7 @@
 import icons { Icon }
 import ./game
 import ./rules/recipes { number_of }
+import ./verdict { Streak }
 import ./wording
 
 pub view RecipeNote(on.browse) {
@@ -21,6 +22,7 @@ pub view RecipeNote(on.browse) {
       }
       " {game.recipe.after}"
     </p>
+    if game.is_daily { <footer><Streak/></footer> }
   </section>
 }
 

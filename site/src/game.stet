@@ -12,6 +12,7 @@ import ./rules/help { Help }
 import ./rules/progress { Progress }
 import ./rules/puzzle { Puzzle }
 import ./rules/recipes { recipe_for, recipes }
+import ./rules/streak { streak_on }
 import ./rules/tree { Tree }
 import ./rules/words { Word }
 import ./wording
@@ -56,6 +57,8 @@ pub live recipe = @daily_recipe else recipe_for(@puzzle.key())
 pub live board = @saved.value.attempt(@puzzle.key()).board(@puzzle.cousins())
 pub live best = best_for(@puzzle)
 pub live mark = mark_for(@puzzle)
+pub live streak = streak_on(calendar.today, @saved.value.kept_days)
+pub live is_daily = calendar.day is not none or @puzzle.key() == daily.key_for(calendar.today)
 pub live can_undo = @history.can_undo()
 pub live trees = @board.trees()
 pub live family = @board.family()
@@ -158,9 +161,9 @@ fn play(next: Board, report: Str) -> ignorable Bool {
 // A tab that the browser had frozen may have missed another's moves, and only finds out here.
 fn save(next: Board, report: Str) -> ignorable Bool {
   if @saved.has_failed { take_stored_help() }
-  key = @puzzle.key()
-  seen = copy @board
-  if not @saved.change(it => it.record(key, seen, next)) {
+  calendar.look_at_clock()
+  (played, seen, today) = (copy @puzzle, copy @board, calendar.today)
+  if not @saved.change(it => it.play(played, seen, next, today)) {
     forget_moves()
     return refuse("Another tab has changed these cards. Have a look, and try again.")
   }

@@ -1,5 +1,5 @@
 import test_tabs { css, open_tab }
-import ./playing { best, has_links, notice, tally, write }
+import ./playing { best, follow_hints, has_links, notice, tally, write }
 
 with test_tabs
 
@@ -139,12 +139,6 @@ test "every recipe's target is the size of the tree on show, and its hints lead 
   lost = tab.count(css("[data-word]")) - cousins
   expect tab.texts(css(".tally dd"))[1] == "{lost}"
   expect tab.count(css("[data-link]")) == cousins + lost - 1
-  for _ in 0..lost {
-    tab.click("Hint")
-    tab.click("Hint")
-    advice = notice(tab)
-    write(tab, advice["Try ".size.."Try WORD".size])
-  }
-
+  follow_hints(tab, lost)
   expect tally(tab) == "{lost} {lost} 1" and tab.texts(css(".stamp")) == ["On target"]
 }

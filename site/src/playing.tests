@@ -25,6 +25,17 @@ pub fn has_links(tab: BrowserTab, links: Str) -> Bool {
     and expected.all(link => tab.count(css("[data-link={link}]")) == 1)
 }
 
+pub fn streak(tab: BrowserTab) -> Text { tab.texts(css(".recipe .streak")).join("") }
+
+// Asks for a hint until it gives a word, and writes that, this many times.
+pub fn follow_hints(tab: BrowserTab, cards: Int) {
+  for _ in 0..cards {
+    tab.click("Hint")
+    tab.click("Hint")
+    write(tab, notice(tab)["Try ".size.."Try WORD".size])
+  }
+}
+
 pub fn title(tab: BrowserTab) -> Text { tab.texts(css(".recipe h2")).join("") }
 
 // True if the album has just these cards, which are written as "MALT-SALT-MILK".

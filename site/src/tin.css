@@ -1,5 +1,5 @@
 .tin { width: min(58rem, 100vw - 1.5rem); max-width: none; background: var(--background); }
-header { display: flex; align-items: center; justify-content: space-between; margin: 0; }
+header { display: grid; grid-template-columns: 1fr auto auto; align-items: center; gap: 0 1rem; margin: 0; }
 h2 { margin: 0; font-size: 1.5rem; }
 
 nav, ol {
@@ -56,6 +56,8 @@ input { flex: 1 1 14rem; width: auto; background: #fffaee; text-transform: upper
 
 /* On a phone, the past days go two abreast, so that the recipes aren't far below. */
 @media (max-width: 600px) {
+  header { grid-template-columns: 1fr auto; }
+  header button { grid-area: 1 / 2; }
   nav { grid-template-columns: repeat(2, minmax(0, 1fr)); gap: 0.5rem; }
   nav a + a { padding-inline: 0.5rem; font-size: 0.85rem; }
 }

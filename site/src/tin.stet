@@ -8,13 +8,14 @@ import ./rules/daily
 import ./rules/recipes { recipes }
 import ./rules/puzzle { Puzzle }
 import ./rules/surprise { surprise }
-import ./verdict { Stamp }
+import ./verdict { Stamp, Streak }
 import ./wording
 
 pub view Tin(on.close) {
   <dialog.Dialog class="tin" aria-label="The recipe tin" on.close={on.close()}>
     <header>
       <h2>"The recipe tin"</h2>
+      <Streak/>
       <button class="icon" aria-label="Close" on.click={on.close()}><Icon name={icons.x}/></button>
     </header>
     <Dailies on.open={on.close()}/>

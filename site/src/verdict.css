@@ -25,6 +25,9 @@
   from { scale: 2.4; opacity: 0; }
 }
 
+.streak { display: inline-flex; align-items: center; gap: 0.25rem; color: var(--red-pencil); font-weight: bold; white-space: nowrap; }
+.unlit { color: var(--muted-foreground); }
+
 .story h2 { margin: 0 0 0.2rem; font-size: 1.05rem; font-style: italic; letter-spacing: 0; }
 .story ul { margin: 0; padding-left: 1.1rem; font-size: 0.88rem; line-height: 1.45; }
 .story li { margin: 0; }

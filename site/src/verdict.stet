@@ -1,4 +1,5 @@
 // What the album has to say about the player's tree.
+import icons { Icon }
 import ./album/slips { Slip }
 import ./game
 import ./rules/puzzle { Standing }
@@ -21,6 +22,12 @@ pub view Verdict() {
 
 pub view Stamp(standing: Standing) {
   <span class="stamp {standing.name}">{standing.label}</span>
+}
+
+pub view Streak() {
+  <span class="streak" class.unlit={game.streak == 0}>
+    <Icon name={icons.flame}/>"Streak: {game.streak.with_noun("day", "days")}"
+  </span>
 }
 
 // Every link of the tree that's on show, in words.

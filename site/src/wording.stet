@@ -19,7 +19,11 @@ pub fn lost_cards(count: Int) -> Text { count.with_noun("lost card", "lost cards
 
 pub fn mark(help: Help) -> Text {
   if help.has_seen_answer { return "after seeing the answer" }
-  if help.hinted.is_empty() { "unaided" } else { "with {help.hinted.size.with_noun("hint", "hints")}" }
+  if help.hinted.is_empty() {
+    "unaided"
+  } else {
+    "with {help.hinted.size.with_noun("hint", "hints")}"
+  }
 }
 
 pub fn not_a_word(typed: Str) -> Text {

@@ -7,7 +7,10 @@ pub data Help { hinted: Set<Text> = Set(), has_seen_answer: Bool = false }
 Help is Json
 
 pub fn Help.add(edit self, more: Help) {
-  claim every word: Text { @hinted.has(word) == (old @hinted.has(word) or more.hinted.has(word)) }
+  claim every word: Text {
+    @hinted.has(word) == (old @hinted.has(word) or more.hinted.has(word))
+  }
+
   claim @has_seen_answer == (old @has_seen_answer or more.has_seen_answer)
 
   @hinted.add_all(more.hinted)

@@ -1,9 +1,12 @@
 // What's kept between visits. Only words are saved, and no scores, so whatever is read back has to
 // pass the same rules as the cards that are typed.
 import json { Json }
+import time { Date }
 import ./board { Board }
+import ./daily
 import ./family { Family }
 import ./help { Help, set_key }
+import ./puzzle { Puzzle }
 import ./words { Word, has_no_repeats }
 
 // `mark` is the help that had been taken when the best's score was first reached. A best that was
@@ -13,7 +16,12 @@ Attempt is Json
 
 // There's an attempt for each puzzle that has been played, under the puzzle's key. Help is under
 // its cousins' `set_key`, since the same words in another order have the same answers.
-pub data Progress { attempts: Map<Text, Attempt> = Map(), help: Map<Text, Help> = Map() }
+pub data Progress {
+  attempts: Map<Text, Attempt> = Map(),
+  help: Map<Text, Help> = Map(),
+  kept_days: Set<Date> = Set(),
+}
+
 Progress is Json
 
 pub fn Attempt.board(self, cousins: [Word]) -> Board {
@@ -62,7 +70,7 @@ pub fn Progress.record(edit self, key: Str, seen: Board, board: Board) -> Bool {
     is_marked(board, old @help_on(board.cousins), old @attempt(key), @attempt(key))
   }
 
-  claim identical(@help, old @help)
+  claim identical(@help, old @help) and identical(@kept_days, old @kept_days)
   claim if not result { identical(self, old self) }
   claim every other: Text {
     if other != key { @attempt(other) == old @attempt(other) }
@@ -71,6 +79,21 @@ pub fn Progress.record(edit self, key: Str, seen: Board, board: Board) -> Bool {
   if @attempt(key).board(board.cousins) != seen { return false }
   help = @help_on(board.cousins)
   @attempts.get_or_insert(key, Attempt {}).record(board, help)
+  true
+}
+
+// Records a move that's made on this date, and keeps the day if the move has earned it.
+pub fn Progress.play(edit self, puzzle: Puzzle, seen: Board, board: Board, today: Date) -> Bool {
+  require today >= daily.first_day
+
+  if not @record(puzzle.key(), seen, board) { return false }
+  if puzzle.key() == daily.key_for(today)
+      and board.family() is some(family)
+      and family.score() <= puzzle.target()
+      and not @help_on(board.cousins).has_seen_answer {
+    @kept_days.add(today)
+  }
+
   true
 }
 

@@ -1,0 +1,111 @@
+// Which days are kept, and the streak that they make. The clock starts on 1 March 2027, at 09:00.
+import test_tabs { BrowserTab, css, open_blank_tab, open_tab, wait }
+import ./playing { follow_hints, marked_best, streak, title, write }
+
+with test_tabs
+
+const march_1 = "REAR-HEAR-NEWT-TEAL-PEAR"
+
+// These meet the targets of 1 to 4 March.
+const answers: List<Text> = [
+  "peat neat peal",
+  "bars bays bare says",
+  "rats bats rams bets ramp",
+  "rigs rids rims digs ride rams",
+]
+
+fn stamp(tab: BrowserTab) -> Text { tab.texts(css(".stamp")).join("") }
+
+test "the streak is the kept days in a row, up to today or yesterday" {
+  set_time_limit(120s)
+  tab = open_tab("/?day=today")
+  expect streak(tab) == "Streak: 0 days"
+  write(tab, answers[0])
+  wait(24h)
+  tab.reload()
+  expect title(tab) == "2 March 2027" and streak(tab) == "Streak: 1 day"
+  follow_hints(tab, 4)
+  expect streak(tab) == "Streak: 2 days" and marked_best(tab) == "4 with 4 hints"
+  wait(24h)
+  expect streak(tab) == "Streak: 2 days"
+  wait(24h)
+  expect streak(tab) == "Streak: 0 days"
+  tab.visit("/?day=2027-03-03")
+  write(tab, answers[2])
+  expect stamp(tab) == "On target" and streak(tab) == "Streak: 0 days"
+  tab.visit("/?day=today")
+  write(tab, answers[3])
+  expect streak(tab) == "Streak: 1 day"
+}
+
+test "the streak is in the tin and on every daily, and not on a recipe" {
+  tab = open_tab("/?day=today")
+  write(tab, answers[0])
+  tab.visit("/?day=2027-01-01")
+  expect streak(tab) == "Streak: 1 day"
+  tab.visit("/")
+  expect streak(tab) == ""
+  tab.click("Recipes")
+  expect tab.texts(css("dialog .streak")) == ["Streak: 1 day"]
+}
+
+test "a card that's written after midnight earns a stamp, but keeps neither day" {
+  tab = open_blank_tab()
+  wait(14h + 59m)
+  tab.visit("/?day=today")
+  write(tab, "peat neat")
+  wait(2m)
+  write(tab, "peal")
+  expect title(tab) == "1 March 2027" and stamp(tab) == "On target"
+  expect streak(tab) == "Streak: 0 days"
+  tab.click("Recipes")
+  tab.click(css("dialog a", showing: "Today’s recipe"))
+  expect title(tab) == "2 March 2027"
+}
+
+test "a tree that's over target keeps nothing until it's trimmed, and then the day stays kept" {
+  tab = open_tab("/?day=today")
+  write(tab, "peat neat meat peal")
+  expect stamp(tab) == "All joined" and streak(tab) == "Streak: 0 days"
+  tab.press_in(each("Tidy up", "Remove MEAT"), "enter")
+  expect streak(tab) == "Streak: 1 day"
+  tab.click(each("Undo", "Start over"))
+  tab.reload()
+  expect streak(tab) == "Streak: 1 day"
+}
+
+test "today's cousins keep the day by any address, but only in the same order" {
+  (cousins, shown) = each((march_1, "Streak: 1 day"), ("PEAR-REAR-HEAR-NEWT-TEAL", ""))
+  (daily, tab) = (open_tab("/?day=today"), open_tab("/?cousins={cousins}"))
+  write(tab, answers[0])
+  expect stamp(tab) == "On target" and streak(tab) == shown
+  expect streak(daily) == if cousins == march_1 { "Streak: 1 day" } else { "Streak: 0 days" }
+}
+
+test "tomorrow's cousins keep nothing until a move is made on the day" {
+  tab = open_tab("/?cousins=HARE-SAWS-PAYS-OARS-BATS")
+  write(tab, answers[1])
+  wait(24h)
+  tab.visit("/?day=today")
+  expect stamp(tab) == "On target" and streak(tab) == "Streak: 0 days"
+  tab.click("Start over")
+  tab.click(each("Undo", "Back to my best"))
+  expect streak(tab) == "Streak: 1 day"
+}
+
+test "an answer that was seen the day before, in another order, loses the day" {
+  tab = open_tab("/?cousins=BATS-HARE-SAWS-PAYS-OARS")
+  tab.click("Show the target’s tree")
+  wait(24h)
+  tab.visit("/?day=today")
+  write(tab, answers[1])
+  expect marked_best(tab) == "4 after seeing the answer" and streak(tab) == "Streak: 0 days"
+}
+
+test "a move that's refused because another tab has played keeps nothing" {
+  tab = open_tab("/?day=today")
+  write(tab, "peat neat")
+  tab.store(:local, "recipe-card", `{"attempts":{}}`, is_heard: false)
+  write(tab, "peal")
+  expect stamp(tab) == "" and streak(tab) == "Streak: 0 days"
+}
