@@ -1,3 +1,4 @@
+import widgets/dialog
 import ./calendar
 import ./desk { CardForm, RecipeNote, Tally, Tools }
 import ./game
@@ -53,5 +54,6 @@ view Page() {
     </div>
     <TreePage candidate={game.candidate(@typed)}/>
     if @is_browsing { <Tin on.close={@is_browsing = false}/> }
+    <dialog.ConfirmDialog/>
   </main>
 }

@@ -3,6 +3,7 @@ import json
 import router
 import storage
 import extra/undo
+import widgets/dialog
 import ./calendar
 import ./rules/advice { Hint, hint_for, spare_cards, tidied }
 import ./rules/board { Board }
@@ -130,7 +131,23 @@ pub fn give_hint() {
   @last_hint = hint
 }
 
-pub fn show_answer(shown: Family) {
+pub action show_answer(shown: Family) {
+  skip if running
+
+  @saved.read_again()
+  calendar.look_at_clock()
+  if @saved.value.is_day_at_stake(shown.cousins, calendar.today) {
+    question = "This gives up today’s streak. Look anyway?"
+    if not await dialog.confirm(
+      question,
+      accept: "Look anyway",
+      decline: "Keep trying",
+      is_destructive: true,
+    ) {
+      return
+    }
+  }
+
   catch_up()
   take_help(shown.cousins, Help { has_seen_answer: true })
   @answer = shown

@@ -14,6 +14,11 @@ const answers: List<Text> = [
   "rigs rids rims digs ride rams",
 ]
 
+const show_tree = "Show the target’s tree"
+const question = "This gives up today’s streak. Look anyway?"
+
+fn is_answer_shown(tab: BrowserTab) -> Bool { tab.is_visible("Back to my tree") }
+
 fn stamp(tab: BrowserTab) -> Text { tab.texts(css(".stamp")).join("") }
 
 test "the streak is the kept days in a row, up to today or yesterday" {
@@ -95,7 +100,7 @@ test "tomorrow's cousins keep nothing until a move is made on the day" {
 
 test "an answer that was seen the day before, in another order, loses the day" {
   tab = open_tab("/?cousins=BATS-HARE-SAWS-PAYS-OARS")
-  tab.click("Show the target’s tree")
+  tab.click(show_tree)
   wait(24h)
   tab.visit("/?day=today")
   write(tab, answers[1])
@@ -108,4 +113,52 @@ test "a move that's refused because another tab has played keeps nothing" {
   tab.store(:local, "recipe-card", `{"attempts":{}}`, is_heard: false)
   write(tab, "peal")
   expect stamp(tab) == "" and streak(tab) == "Streak: 0 days"
+}
+
+test "declining to look changes nothing, and once the day is kept there's no question" {
+  tab = open_tab("/?day=today")
+  write(tab, "peat")
+  (shown, saved) = (tab.screen(), tab.stored(:local, "recipe-card"))
+  tab.click(show_tree)
+  expect tab.is_visible(question) and not is_answer_shown(tab)
+  if each(true, false) { tab.click("Keep trying") } else { tab.press("escape") }
+  expect tab.screen() == shown and tab.stored(:local, "recipe-card") == saved
+  write(tab, "neat peal")
+  expect marked_best(tab) == "3 unaided" and streak(tab) == "Streak: 1 day"
+  tab.click(show_tree)
+  expect is_answer_shown(tab) and not tab.is_visible(question)
+  tab.click("Start over")
+  expect streak(tab) == "Streak: 1 day"
+}
+
+test "looking gives up the day, whatever the address, and is only asked about once" {
+  tab = open_tab(each("/?day=today", "/?cousins={march_1}", "/?cousins=PEAR-REAR-HEAR-NEWT-TEAL"))
+  tab.click(show_tree)
+  tab.click("Look anyway")
+  expect is_answer_shown(tab)
+  tab.visit("/?day=today")
+  tab.click(show_tree)
+  expect is_answer_shown(tab)
+  write(tab, answers[0])
+  expect marked_best(tab) == "3 after seeing the answer" and streak(tab) == "Streak: 0 days"
+}
+
+test "a past day's answer shows without a question, and doesn't cost today" {
+  tab = open_tab("/?day=today")
+  wait(24h)
+  tab.click(show_tree)
+  expect is_answer_shown(tab)
+  tab.visit("/?day=today")
+  write(tab, answers[1])
+  expect streak(tab) == "Streak: 1 day"
+}
+
+test "Show me asks too, if the target was met before the day" {
+  tab = open_tab("/?cousins=LETS-OATS-NAPS-LAMP-RAPS")
+  write(tab, answers[2])
+  wait(48h)
+  tab.click("Show me")
+  expect tab.is_visible(question)
+  tab.click("Look anyway")
+  expect tab.is_visible("One way to do it with 3 lost cards")
 }

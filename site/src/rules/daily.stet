@@ -1,6 +1,8 @@
 // The puzzle that each date has.
 import time { Date }
+import ./help { set_key }
 import ./recipes { Recipe }
+import ./words { Word }
 
 pub const first_day = Date { year: 2027, month: 1, day: 1 }
 
@@ -18,6 +20,13 @@ pub fn key_for(date: Date) -> Text {
   cousins = dailies[days % dailies.size].split('-').list()
   first = days / dailies.size % cousins.size
   (cousins[first..] + cousins[..first]).join("-")
+}
+
+// True if these are the date's cousins, in any order.
+pub fn has_cousins(date: Date, cousins: [Word]) -> Bool {
+  require date >= first_day
+
+  key_for(date).split('-').list().sorted().join("-") == set_key(cousins)
 }
 
 pub fn recipe_on(date: Date) -> Recipe {

@@ -97,6 +97,16 @@ pub fn Progress.play(edit self, puzzle: Puzzle, seen: Board, board: Board, today
   true
 }
 
+// True if today isn't kept but still could be, and seeing an answer for these cousins would end
+// that.
+pub fn Progress.is_day_at_stake(self, cousins: [Word], today: Date) -> Bool {
+  require today >= daily.first_day
+
+  daily.has_cousins(today, cousins)
+    and not @kept_days.has(today)
+    and not @help_on(cousins).has_seen_answer
+}
+
 // The board in play is read back after every move, so it has to come back the same. The best is the
 // smaller of the earlier best and this board's finished tree.
 spec fn is_recorded(board: Board, before: Attempt, after: Attempt) -> Bool {
