@@ -85,7 +85,7 @@ header p { margin: 0; line-height: 1.35; }
 
   .notes-page { display: contents; }
   .tree-page { order: 1; margin: 0 -0.9rem; border-radius: 0; background: url(./grain.svg), #e9d7ae; }
-  .card-form, .tally, .verdict, .tools, .story { order: 2; }
+  .card-form, .tally, .verdict, .tools, .sharing, .story { order: 2; }
 }
 
 @media (prefers-reduced-motion: reduce) {

@@ -2,9 +2,12 @@ import widgets/dialog
 import ./calendar
 import ./desk { CardForm, RecipeNote, Tally, Tools }
 import ./game
+import ./sharing { BrowserCopier, Copier, Sharing }
 import ./tin { Tin }
 import ./tree_page { TreePage }
 import ./verdict { Story, Verdict }
+
+with Copier = BrowserCopier {}
 
 view Page() {
   var typed = ""
@@ -50,6 +53,7 @@ view Page() {
       <Tally/>
       <Verdict/>
       <Tools/>
+      <Sharing/>
       <Story/>
     </div>
     <TreePage candidate={game.candidate(@typed)}/>

@@ -55,6 +55,13 @@ task await_new_album {
 pub live is_unsaved = @saved.has_failed or (@saved.is_unreadable and not @is_album_lost)
 
 pub live recipe = @daily_recipe else recipe_for(@puzzle.key())
+
+pub live link: Href = if calendar.day is some(date) {
+  calendar.link_to(date)
+} else {
+  link_to(@puzzle.key())
+}
+
 pub live board = @saved.value.attempt(@puzzle.key()).board(@puzzle.cousins())
 pub live best = best_for(@puzzle)
 pub live mark = mark_for(@puzzle)

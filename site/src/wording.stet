@@ -26,6 +26,12 @@ pub fn mark(help: Help) -> Text {
   }
 }
 
+// Such as "Grandmother’s Recipe Card, Sunday Loaf: 2 lost cards, target 2, unaided."
+pub fn result(title: Str, puzzle: Puzzle, best: Family, help: Help?) -> Text {
+  marked = if help is some(taken) { ", {mark(taken)}" } else { "" }
+  "Grandmother’s Recipe Card, {title}: {lost_cards(best.score())}, target {puzzle.target()}{marked}."
+}
+
 pub fn not_a_word(typed: Str) -> Text {
   text = typed.trim().upper_ascii()
   if text.char_count() != word_size { return "Every card has a word of four letters." }
