@@ -21,8 +21,9 @@ html {
 
 body { background: none; }
 
-:where(.book) button:not(.primary) { border: 1px solid #bda274; background: #fbf3df; }
-:where(.book) button:not(.primary):enabled:hover { background: white; }
+:where(.book) button:not(.primary, .danger) { border: 1px solid #bda274; background: #fbf3df; }
+:where(.book) button:not(.primary, .danger):enabled:hover { background: white; }
+.book .confirm { background: var(--background); }
 
 /* Paper is the same color by day and by night, so the album is always light. */
 .book {

@@ -56,6 +56,7 @@ input { flex: 1 1 14rem; width: auto; background: #fffaee; text-transform: upper
 
 /* On a phone, the past days go two abreast, so that the recipes aren't far below. */
 @media (max-width: 600px) {
+  .tin { padding-inline: 0.8rem; }
   header { grid-template-columns: 1fr auto; }
   header button { grid-area: 1 / 2; }
   nav { grid-template-columns: repeat(2, minmax(0, 1fr)); gap: 0.5rem; }

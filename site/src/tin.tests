@@ -139,3 +139,19 @@ test "undo still works after the open daily is chosen again, before midnight or 
   tab.click("Undo")
   expect title(tab) == "1 March 2027" and tally(tab) == "1 3 3"
 }
+
+test "the longest records fit their cards on a phone, and the tally's mark fits beside the best" {
+  tab = open_blank_tab()
+  tab.resize(each(320, 390, 620), 700)
+  wait(72h)
+  tab.visit("/?day=2027-03-03")
+  tab.click("Show the target’s tree")
+  write(tab, "lats laps lams")
+  (score, mark) = (tab.bounding_boxes(css(".tally dd"))[3], tab.bounding_box(css(".tally .mark")))
+  expect mark.x >= score.x + score.width and not tab.overflows_horizontally(css("html"))
+  tab.click("Recipes")
+  expect tab.texts(css("nav a:nth-child(2) .record span"))
+    == ["3 lost cards, after seeing the answer", "Target beaten"]
+  expect not tab.overflows_horizontally(css("dialog"))
+  expect not tab.overflows_horizontally(css("nav a:nth-child(2)"))
+}
