@@ -1,4 +1,5 @@
 // Which days are kept, and the streak that they make. The clock starts on 1 March 2027, at 09:00.
+import random
 import test_tabs { BrowserTab, css, open_blank_tab, open_tab, wait }
 import ./playing { follow_hints, marked_best, streak, title, write }
 
@@ -161,4 +162,66 @@ test "Show me asks too, if the target was met before the day" {
   expect tab.is_visible(question)
   tab.click("Look anyway")
   expect tab.is_visible("One way to do it with 3 lost cards")
+}
+
+// Days are counted from 1 March. `open` is the one whose daily is on the page.
+data Diary { today: Int = 0, open: Int = 0, kept: List<Int> = [], seen: List<Int> = [] }
+
+fn Diary.could_keep(self) -> Bool {
+  @open == @today and not @kept.has(@today) and not @seen.has(@today)
+}
+
+fn Diary.streak(self) -> Int {
+  var days = 0
+  for day in 0..=@today {
+    if @kept.has(day) { days += 1 } else if day < @today { days = 0 }
+  }
+
+  days
+}
+
+type Step = meet_target | look | sleep | open_today | open_any_day
+
+const steps: List<Step> = Step.all + List.filled(2, Step.meet_target) + [Step.open_today]
+
+fn Diary.take_step(edit self, tab: BrowserTab, edit rng: random.Rng) {
+  match rng.choice(steps) else panic("there are steps") {
+    :meet_target => {
+      if tab.is_enabled("Start over") { tab.click("Start over") }
+      write(tab, answers[@open])
+      if @could_keep() { @kept.push(@today) }
+    }
+    :look => {
+      tab.click(show_tree)
+      expect tab.is_visible(question) == @could_keep()
+      if @could_keep() and rng.below(2) == 0 { return tab.click("Keep trying") }
+      if @could_keep() { tab.click("Look anyway") }
+      tab.click("Back to my tree")
+      @seen.push(@open)
+    }
+    :sleep => if @today + 1 < answers.size {
+      wait(24h)
+      @today += 1
+    }
+    :open_today => {
+      tab.click("Recipes")
+      tab.click(css("dialog a", showing: "Today’s recipe"))
+      @open = @today
+    }
+    :open_any_day => {
+      @open = rng.below(@today + 1)
+      tab.visit("/?day=2027-03-0{@open + 1}")
+    }
+  }
+}
+
+test "over four days of play, the streak and the question follow a plain diary" {
+  set_time_limit(120s)
+  var rng = random.new(each(0..8)), diary = Diary {}
+  tab = open_tab("/?day=today")
+  for _ in 0..25 {
+    diary.take_step(tab, edit rng)
+    expect title(tab) == "{diary.open + 1} March 2027"
+    expect streak(tab) == "Streak: {diary.streak().with_noun("day", "days")}"
+  }
 }

@@ -163,7 +163,7 @@ fn shows_what_is_saved(tab: BrowserTab, recipe: Int) -> Bool {
   vocabularies[recipe].all(word => is_drawn(tab, word) == lost.has(word))
 }
 
-type Step = move | fill_or_free | change_recipe | move_in_other_tab | reload
+type Step = move | hint | fill_or_free | change_recipe | move_in_other_tab | reload
 
 const steps: List<Step> = Step.all + List.filled(4, Step.move) + [Step.fill_or_free]
 
@@ -185,6 +185,14 @@ fn Session.take_step(edit self, tab: BrowserTab, edit rng: random.Rng) {
         expect tab.is_visible(unsaved) and saved_text(tab) == was_saved
       } else if not @is_full {
         expect not tab.is_visible(unsaved)
+      }
+    }
+    :hint => {
+      cards = vocabularies[@recipe].filter(word => is_drawn(tab, word))
+      tab.click("Hint")
+      expect vocabularies[@recipe].filter(word => is_drawn(tab, word)) == cards
+      if @is_overtaken {
+        expect tab.is_visible(unsaved) and saved_text(tab) == was_saved
       }
     }
     :fill_or_free => {
@@ -209,7 +217,7 @@ fn Session.take_step(edit self, tab: BrowserTab, edit rng: random.Rng) {
     }
   }
 
-  if step is not :move | :reload { expect tab.is_visible(unsaved) == was_warned }
+  if step is not :move | :hint | :reload { expect tab.is_visible(unsaved) == was_warned }
 }
 
 test "whenever the cards on the page aren't the ones that are saved, the page says so" {

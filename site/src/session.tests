@@ -2,7 +2,7 @@
 // list of words. No claim covers game.stet or the views, so this is what ties them to the rules.
 import random
 import test_tabs { BrowserTab, css, open_tab }
-import ./playing { best, tally, write }
+import ./playing { marked_best, notice, tally, write }
 import ./rules/helpers { list }
 import ./rules/model { are_neighbors, smallest_by_trying }
 import ./rules/words { Word }
@@ -15,7 +15,14 @@ const target = 2
 // These make loops, detours and dead ends, and some can only be written after others.
 const vocabulary: List<Word> = list("MINK SILK MILT MIST MAST SINK PINK PUNK MALT")
 
-data Model { lost: List<Word> = [], earlier: List<List<Word>> = [], best: List<Word>? = none }
+data Model {
+  lost: List<Word> = [],
+  earlier: List<List<Word>> = [],
+  best: List<Word>? = none,
+  hinted: List<Text> = [],
+  has_seen_answer: Bool = false,
+  mark: Text = "",
+}
 
 fn Model.cards(self) -> List<Word> { cousins + @lost }
 
@@ -24,7 +31,24 @@ fn Model.is_finished(self) -> Bool { count_groups(@cards(), are_neighbors) == 1 
 fn Model.play(edit self, take lost: List<Word>) {
   @earlier.push(@lost)
   @lost = lost
-  if @is_finished() and @lost.size < (@best?.size else Int.max_value()) { @best = @lost }
+  if @is_finished() and @lost.size < (@best?.size else Int.max_value()) {
+    @best = @lost
+    @mark = @help()
+  }
+}
+
+fn Model.help(self) -> Text {
+  match Set.of(@hinted).size {
+    _ if @has_seen_answer => "after seeing the answer"
+    0 => "unaided"
+    1 => "with 1 hint"
+    count => "with {count} hints"
+  }
+}
+
+fn Model.ask_for_word(edit self, tab: BrowserTab) {
+  for _ in 0..2 { tab.click("Hint") }
+  if notice(tab).strip_prefix("Try ") is some(advice) { @hinted.push(advice[..4]) }
 }
 
 // Returns false if the word is refused.
@@ -56,13 +80,15 @@ type Step =
   | tidy_up
   | back_to_best
   | show_target
+  | hint
+  | hint_in_other_order
   | reload
   | go_to_same_puzzle
   | write_in_other_tab
   | play_other_puzzle
 
 // Writing is the likeliest, so that trees get finished.
-const steps: List<Step> = Step.all + List.filled(9, Step.write) + [Step.remove, :undo]
+const steps: List<Step> = Step.all + List.filled(11, Step.write) + [Step.remove, :undo]
 
 fn take_step(tab: BrowserTab, edit model: Model, edit rng: random.Rng) {
   match rng.choice(steps) else panic("there are steps") {
@@ -108,6 +134,13 @@ fn take_step(tab: BrowserTab, edit model: Model, edit rng: random.Rng) {
       tab.click("Show the target’s tree")
       expect_drawn(tab, cousins + list("MINK SILK"))
       tab.click("Back to my tree")
+      model.has_seen_answer = true
+    }
+    :hint => model.ask_for_word(tab)
+    :hint_in_other_order => {
+      other = open_tab("/?cousins=SILT-MINT-MILK-SALT-MALT")
+      model.ask_for_word(other)
+      other.close()
     }
     :reload => {
       tab.reload()
@@ -153,7 +186,7 @@ fn expect_drawn(tab: BrowserTab, cards: [Word]) {
 fn expect_shown(tab: BrowserTab, model: Model) {
   expect_drawn(tab, model.cards())
   expect tally(tab) == "{model.lost.size} {target} {count_groups(model.cards(), are_neighbors)}"
-  expect best(tab) == (model.best.map(cards => "{cards.size}") else "–")
+  expect marked_best(tab) == (model.best.map(cards => "{cards.size} {model.mark}") else "–")
   expect tab.is_disabled("Undo") == model.earlier.is_empty()
   stamp = if not model.is_finished() {
     ""
@@ -168,7 +201,7 @@ fn expect_shown(tab: BrowserTab, model: Model) {
   expect tab.texts(css(".stamp")).join("") == stamp
 }
 
-test "the album, the tally, the stamp and the best follow a plain list of words" {
+test "the album, the tally, the stamp, the best and its mark follow a plain list of words" {
   set_time_limit(120s)
   var rng = random.new(each(0..10)), model = Model {}
   tab = open_tab("/")
