@@ -7,15 +7,27 @@ pub data Help { hinted: Set<Text> = Set(), has_seen_answer: Bool = false }
 Help is Json
 
 pub fn Help.add(edit self, more: Help) {
-  claim every word: Text {
-    @hinted.has(word) == (old @hinted.has(word) or more.hinted.has(word))
-  }
-
-  claim @has_seen_answer == (old @has_seen_answer or more.has_seen_answer)
+  claim is_sum(self, old self, more)
 
   @hinted.add_all(more.hinted)
   @has_seen_answer = @has_seen_answer or more.has_seen_answer
 }
 
+pub spec fn is_sum(total: Help, earlier: Help, more: Help) -> Bool {
+  total.has_seen_answer == (earlier.has_seen_answer or more.has_seen_answer) and every word: Text {
+    total.hinted.has(word) == (earlier.hinted.has(word) or more.hinted.has(word))
+  }
+}
+
+pub spec fn Help.includes(self, other: Help) -> Bool {
+  (@has_seen_answer or not other.has_seen_answer)
+    and every word in other.hinted { @hinted.has(word) }
+}
+
 // Names a set of cousins, whatever order they come in.
 pub fn set_key(cousins: [Word]) -> Text { cousins.map(word => word.text).sorted().join("-") }
+
+pub proof fn order_does_not_matter(cousins: [Word], reordered: [Word]) {
+  require is_permutation(cousins, reordered)
+  claim set_key(cousins) == set_key(reordered)
+}

@@ -5,7 +5,7 @@ import time { Date }
 import ./board { Board }
 import ./daily
 import ./family { Family }
-import ./help { Help, set_key }
+import ./help { Help, is_sum, set_key }
 import ./puzzle { Puzzle }
 import ./words { Word, has_no_repeats }
 
@@ -53,6 +53,17 @@ pub fn Progress.attempt(self, key: Str) -> Attempt { @attempts.get(key) else Att
 pub fn Progress.help_on(self, cousins: [Word]) -> Help { @help.get(set_key(cousins)) else Help {} }
 
 pub fn Progress.take_help(edit self, cousins: [Word], more: Help) {
+  // Nothing is taken back, on these cousins or any others, and nothing else is counted.
+  claim every others: List<Word> { @help_on(others).includes(old @help_on(others)) }
+  claim every others: List<Word> {
+    if set_key(others) != set_key(cousins) { @help_on(others) == old @help_on(others) }
+  }
+
+  claim is_sum(@help_on(cousins), old @help_on(cousins), more)
+
+  // Later help leaves every mark alone, and a kept day stays kept.
+  claim identical(@attempts, old @attempts) and identical(@kept_days, old @kept_days)
+
   @help.get_or_insert(set_key(cousins), Help {}).add(more)
 }
 
@@ -85,6 +96,27 @@ pub fn Progress.record(edit self, key: Str, seen: Board, board: Board) -> Bool {
 // Records a move that's made on this date, and keeps the day if the move has earned it.
 pub fn Progress.play(edit self, puzzle: Puzzle, seen: Board, board: Board, today: Date) -> Bool {
   require today >= daily.first_day
+  spec key = puzzle.key()
+  spec help = old @help_on(board.cousins)
+  claim result == ((old @attempt(key)).board(board.cousins) == seen)
+  claim if result { is_recorded(board, old @attempt(key), @attempt(key)) }
+  claim if result { is_marked(board, help, old @attempt(key), @attempt(key)) }
+  claim if not result { identical(self, old self) }
+  claim identical(@help, old @help)
+
+  // A mark that changes never owns up to less help than the album had taken.
+  claim @attempt(key).mark == (old @attempt(key)).mark
+    or (@attempt(key).mark is some(mark) and mark.includes(help))
+
+  spec meets_target = board.family() is not none and board.lost.size <= puzzle.target()
+  spec is_earned =
+    result and key == daily.key_for(today) and meets_target and not help.has_seen_answer
+  claim @kept_days.has(today) == (old @kept_days.has(today) or is_earned)
+
+  // No other day is kept, or stops being kept.
+  claim every date: Date {
+    if date != today { @kept_days.has(date) == old @kept_days.has(date) }
+  }
 
   if not @record(puzzle.key(), seen, board) { return false }
   if puzzle.key() == daily.key_for(today)
