@@ -11,7 +11,7 @@ import ./rules/daily
 import ./rules/family { Family }
 import ./rules/help { Help }
 import ./rules/progress { Progress }
-import ./rules/puzzle { Puzzle }
+import ./rules/puzzle { Puzzle, read_cousins }
 import ./rules/recipes { recipe_for, recipes }
 import ./rules/streak { streak_on }
 import ./rules/tree { Tree }
@@ -63,8 +63,8 @@ pub live link: Href = if calendar.day is some(date) {
 }
 
 pub live board = @saved.value.attempt(@puzzle.key()).board(@puzzle.cousins())
-pub live best = best_for(@puzzle)
-pub live mark = mark_for(@puzzle)
+pub live best = best_for(@puzzle.key())
+pub live mark = mark_for(@puzzle.key())
 pub live streak = streak_on(calendar.today, @saved.value.kept_days)
 pub live is_daily = calendar.day is not none or @puzzle.key() == daily.key_for(calendar.today)
 pub live can_undo = @history.can_undo()
@@ -96,11 +96,13 @@ pub fn link_to(key: Str) -> Href { "?cousins={key}" }
 
 pub fn has_played(key: Str) -> Bool { @saved.value.attempts.has(key) }
 
-pub fn best_for(other: Puzzle) -> Family? {
-  @saved.value.attempt(other.key()).best_family(other.cousins())
+pub fn best_for(key: Str) -> Family? {
+  cousins = read_cousins(key) catch _ { panic("{key} is a puzzle's key") }
+  if cousins.is_empty() { panic("a puzzle has cousins") }
+  @saved.value.attempt(key).best_family(cousins)
 }
 
-pub fn mark_for(other: Puzzle) -> Help? { @saved.value.attempt(other.key()).mark }
+pub fn mark_for(key: Str) -> Help? { @saved.value.attempt(key).mark }
 
 // The word that's being typed, if it could become a card.
 pub fn candidate(typed: Str) -> Word? {

@@ -5,8 +5,8 @@ import widgets/dialog
 import ./calendar
 import ./game
 import ./rules/daily
-import ./rules/recipes { recipes }
-import ./rules/puzzle { Puzzle }
+import ./rules/recipes { recipes, targets }
+import ./rules/puzzle { Puzzle, standing_of }
 import ./rules/surprise { surprise }
 import ./verdict { Stamp, Streak }
 import ./wording
@@ -25,6 +25,7 @@ pub view Tin(on.close) {
           <Divider
             title="{index + 1}. {recipe.title}"
             key_text={recipe.key}
+            target={targets[index]}
             link={game.link_to(recipe.key)}
             on.open={on.close()}
           />
@@ -46,6 +47,7 @@ view Dailies(on.open) {
     <Divider
       title="Today’s recipe"
       key_text={daily.key_for(calendar.today)}
+      target={daily.target_for(calendar.today)}
       link={calendar.link_to(calendar.today)}
       on.open={open_today()}
     />
@@ -54,6 +56,7 @@ view Dailies(on.open) {
       <Divider
         title={recipe.title}
         key_text={recipe.key}
+        target={daily.target_for(date)}
         link={calendar.link_to(date)}
         on.open={on.open()}
       />
@@ -61,28 +64,23 @@ view Dailies(on.open) {
   </nav>
 }
 
-view Divider(title: Str, key_text: Str, link: Href, on.open) {
+view Divider(title: Str, key_text: Str, target: Int, link: Href, on.open) {
   <a href={link} aria-current={if key_text == game.puzzle.key() { "page" }} on.click={on.open()}>
     <strong>{title}</strong>
     <small>{key_text.replace("-", " ")}</small>
-    <span class="record"><Record key_text={key_text}/></span>
+    <span class="record"><Record key_text={key_text} target={target}/></span>
   </a>
 }
 
-// A puzzle is only solved here if it has been played, which keeps the tin quick to open.
-view Record(key_text: Str) {
-  live puzzle = if game.has_played(key_text) { Puzzle.try_read(key_text) } else { none }
-
-  if @puzzle is some(played) {
-    if game.best_for(played) is some(best) {
-      <span>
-        {wording.lost_cards(best.score())}
-        if game.mark_for(played) is some(help) { ", {wording.mark(help)}" }
-      </span>
-      <Stamp standing={played.standing(best)}/>
-    } else {
-      "Begun"
-    }
+view Record(key_text: Str, target: Int) {
+  if game.best_for(key_text) is some(best) {
+    <span>
+      {wording.lost_cards(best.score())}
+      if game.mark_for(key_text) is some(help) { ", {wording.mark(help)}" }
+    </span>
+    <Stamp standing={standing_of(best, target)}/>
+  } else if game.has_played(key_text) {
+    "Begun"
   }
 }
 

@@ -33,6 +33,17 @@ test "the tin shows how each recipe has gone, and opens one" {
   expect tab.count(css("dialog")) == 0 and tally(tab) == "0 10 6"
 }
 
+test "the tin stamps each puzzle against its own target" {
+  (address, cards, place) = each(
+    ("/?cousins=SAGE-HARE-SAND-WINE", "ware wane sane", "li:nth-child(3)"),
+    ("/?day=2027-02-28", "mile meld mead male meat dead seat sent seam", "nav a:nth-child(2)"),
+  )
+  tab = open_tab(address)
+  write(tab, cards)
+  tab.click("Recipes")
+  expect tab.texts(css("dialog {place} .stamp")) == ["On target"]
+}
+
 test "a broken link says so, and opens the first recipe" {
   tab = open_tab("/?cousins={each("", "MALT", "MALT-UGLY-MINT", "MALT-MINT-X")}")
   expect tab.count(css("[role=alert].warning")) == 1 and tally(tab) == "0 2 3"

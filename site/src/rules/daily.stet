@@ -22,6 +22,9 @@ pub fn key_for(date: Date) -> Text {
   (cousins[first..] + cousins[..first]).join("-")
 }
 
+// What the date's target comes to, without a search: 3 on Mondays, up to 9 on Sundays.
+pub fn target_for(date: Date) -> Int { date.weekday() + 2 }
+
 // True if these are the date's cousins, in any order.
 pub fn has_cousins(date: Date, cousins: [Word]) -> Bool {
   require date >= first_day

@@ -56,7 +56,7 @@ spec fn spells(text: Str, cousins: [Word]) -> Bool {
     and every at, cousin in cousins { cousin.text == spellings[at].trim().upper_ascii() }
 }
 
-fn read_cousins(text: Str) -> List<Word> {
+pub fn read_cousins(text: Str) -> List<Word> {
   claim if succeeds { spells(text, result) and has_no_repeats(result) }
   claim every asked: List<Word> {
     if spells(text, asked) and has_no_repeats(asked) { succeeds }
@@ -87,7 +87,9 @@ pub table Standing | label: Str {
   under_target     | "Target beaten"
 }
 
-pub fn Puzzle.standing(self, family: Family) -> Standing {
-  if family.score() > @target() { return :over_target }
-  if family.score() == @target() { :on_target } else { :under_target }
+pub fn Puzzle.standing(self, family: Family) -> Standing { standing_of(family, @target()) }
+
+pub fn standing_of(family: Family, target: Int) -> Standing {
+  if family.score() > target { return :over_target }
+  if family.score() == target { :on_target } else { :under_target }
 }

@@ -78,6 +78,9 @@ pub const recipes: List<Recipe> = [
   },
 ]
 
+// What the recipes' targets come to, so that the tin can stamp them without a search for each.
+pub const targets: List<Int> = [2, 2, 3, 4, 4, 4, 5, 5, 6, 7, 8, 10]
+
 // Cousins that the player chose get a recipe that would suit anything.
 pub fn recipe_for(key: Str) -> Recipe {
   recipes.first_where(recipe => recipe.key == key) else Recipe {

@@ -5,6 +5,7 @@ test "every recipe is a puzzle, and they get harder" {
   puzzles = recipes.map(recipe => Puzzle.read(recipe.key))
   expect puzzles.map(puzzle => puzzle.key()) == recipes.map(recipe => recipe.key)
   expect puzzles.map(puzzle => puzzle.target()) == [2, 2, 3, 4, 4, 4, 5, 5, 6, 7, 8, 10]
+  expect puzzles.map(puzzle => puzzle.target()) == targets
   expect puzzles.all(puzzle => puzzle.solution.lost_cards().all(word => word.is_everyday()))
 }
 
