@@ -1,5 +1,4 @@
 // What day it is, and which day's recipe the address asks for.
-import locale
 import router
 import time { Date }
 import ./rules/daily { date_asked, first_day }
@@ -42,6 +41,6 @@ pub fn reopen() {
 pub fn link_to(date: Date) -> Href { "?day={date}" }
 
 fn read_today() -> Date {
-  date = locale.local_date(Clock.now()) else panic("the device knows its own time zone")
+  date = time.date(Clock.now() + 1m * Window.utc_offset_minutes())
   if date < first_day { first_day } else { date }
 }

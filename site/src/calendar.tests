@@ -56,6 +56,16 @@ test "Auckland's today is the puzzle that London gets the next day" {
   expect has_cards(london, march_2) and has_cards(auckland, march_2)
 }
 
+test "west of Greenwich, today ends at the device's own midnight" {
+  tab = open_blank_in("America/St_Johns")
+  wait(18h + 29m)
+  tab.visit("/?day=2027-03-02")
+  expect title(tab) == "1 March 2027" and tab.is_visible(no_recipe)
+  wait(1m)
+  tab.reload()
+  expect title(tab) == "2 March 2027" and not tab.is_visible(no_recipe)
+}
+
 test "on a device whose clock is before 2027, today is 1 January 2027" {
   with Clock = FakeClock { ms: each(0, 1_798_761_000_000) } {
     tab = open_tab("/?day={each("today", "2027-01-01")}")

@@ -119,6 +119,16 @@ test "help takes a damaged save's place, as a move does" {
   expect marked_best(tab) == "1 with 1 hint"
 }
 
+test "help that's taken after the save is damaged under an open page saves its cards too" {
+  tab = open_tab("/")
+  write(tab, "mink")
+  cut_save_short(tab, 3)
+  tab.click(each("Hint", "Show the target’s tree"))
+  expect not tab.is_visible(unsaved)
+  tab.reload()
+  expect tally(tab) == "1 2 2"
+}
+
 test "help that can't be saved is warned of, still counts, and is saved with the next move" {
   (help, mark) =
     each(("Hint", "with 1 hint"), ("Show the target’s tree", "after seeing the answer"))
