@@ -67,8 +67,14 @@ size. The only rare words that a hint gives are those in the target's tree.
 ## Limits
 - The daily, the streak and the marks trust the device's clock and storage. Someone who changes the
   date, edits or clears what's saved, or looks at the answer in another browser can fool them.
-- If another tab saves while this one has unsaved cards, this one saves nothing more until it's
-  reloaded, so as not to erase the other's. It keeps its warning, and loses those cards at the reload.
+- Help that was taken before this version wasn't recorded, so it doesn't count. A tab that's still
+  running the older version drops the help, the marks and the streak when it saves.
+- The list of dailies has 1,001 days. On 28 September 2029 it starts again, with each day's cousins in
+  another order. That gives a clean page, but earlier help on them counts, and so an answer that was
+  seen then means that the day can't be kept.
+- If another tab saves while this one has unsaved cards or help, this one saves nothing more until it's
+  reloaded, so as not to erase the other's. It keeps its warning, and loses those at the reload. The
+  other tab's help still counts in this one's marks.
 - Undo doesn't outlast a reload or a visit to another puzzle, so cards that were cleared by Start over
   are then gone. A best tree is kept.
 - The tin lists only a week of dailies and the twelve recipes. The cards of an older daily, a surprise
@@ -108,6 +114,16 @@ These are proved of the code in site/src/rules, for every input:
   cards are spare if fewer of them would join the cousins.
 - Tidying adds no card, and takes out just the ones that it names. If any go, the rest are a finished
   tree.
+- **A move that gives a new best marks it with all the help that the album has on those cousins.** Any
+  other move leaves the mark alone, and so does later help.
+- **Neither a move nor more help takes any help back.** Help adds just the words and the answer that it's
+  given, and the same cousins in any order share it.
+- **A move keeps the date that it's made on exactly when** it's recorded, is on that date's daily, and
+  leaves it finished, on or under target, with no answer seen. It keeps no other date, and neither a
+  move nor help undoes a kept day.
+- The streak is the number of kept days in a row, ending today, or yesterday if today isn't kept.
+- A `?day=` is accepted exactly when it's "today" or a date from 1 January 2027 to today, and gives that
+  date.
 
 The proofs stop here:
 - They're about calls that return. They don't rule out a panic, or a search that never ends.
@@ -136,16 +152,32 @@ These are only tested:
 - That the page says so whenever its cards failed to save. Random sessions fill and free the storage
   while another tab plays, and compare the page with what's stored after every step.
 - That a damaged save is reported.
+- That each daily has five everyday cousins, an everyday tree and its weekday's target, and that none
+  repeats in 1,000 days. Every line of the list is solved, and a checksum keeps it from changing. The
+  tin's stamps use listed targets, which are compared with the real trees'.
+- What today is, in several time zones and across midnight, and that it's the date that a move is given.
+- That the page counts each hint and answer as help, words the marks rightly, and asks before giving up
+  today. Random sessions compare the marks, the question and the streak with plain models.
+- What Copy my result copies, and that an album from before the marks still opens.
 - Undo, the browser's storage, two tabs at once, that a puzzle's address opens the same puzzle, and that
   no two puzzles are saved under one key.
+
+Speed, and the date after a device has slept, were only checked by hand in Chromium. With 1,000 days
+played, the tin opens in about 0.05 s and a daily in 0.2 s, or 0.2 s and 0.7 s on a CPU slowed four times.
 
 ## The code
 | In site/src | What it has |
 |-|-|
-| rules/ | Words, trees, the player's board, the search, hints and recipes. It has no vars or views |
+| rules/ | Words, trees, the player's board, the search, hints, recipes, dailies, help and the streak. It has no vars or views |
 | album/ | The layout and the SVG: pen strokes, cards, portraits and stains |
 | game.stet | The state, and what the player can do to it |
-| desk, tree_page, frame, verdict, tin | The views, each with its styles |
+| calendar.stet | Today's date, and the day that the address asks for |
+| desk, tree_page, frame, verdict, sharing, tin | The views, each with its styles |
+
+The dailies are listed in rules/dailies.txt, and a date's line must never change. `stet run
+dealer/deal.stet` dealt them. To put off their starting again, raise its `weeks` before then, and add
+just the new lines.
 
 It uses Stet's look, dialog, icons, extra/zoomable and extra/undo. It leaves out toasts, since a message
-about a word belongs under the field, and should stay there while the word is corrected.
+about a word belongs under the field, and should stay there while the word is corrected. For the same
+reason, "Copied." stays beside its button, where the text goes if the browser refuses.
