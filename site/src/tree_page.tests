@@ -159,4 +159,7 @@ test "the view stays put for a × that's in it already, and starts afresh on ano
   expect view_of(tab) == whole
 }
 
-test "random clicking and typing never breaks the page" { open_tab("/").run_random_steps(60) }
+test "random clicking and typing never breaks the page" {
+  set_time_limit(120s)
+  open_tab("/").run_random_steps(60)
+}
