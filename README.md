@@ -19,9 +19,9 @@ It's written in Stet, whose pages are experimental. It has only been tried in Ch
 - The album zooms and pans. A × that gets the focus from the keyboard is brought into view.
 - **Hint** gives a word with a gap, and then the word. **Show the target’s tree** gives a whole answer.
   Neither adds to your score, but both are remembered as help.
-- **Recipes** has today’s recipe and up to six days before it, twelve more puzzles, a random one, and a
-  place to type three to six words of your own. The address names the puzzle, so you can send it to a
-  friend.
+- **Recipes** has today’s recipe and up to six days before it, twelve more puzzles, a random one, a place
+  to type three to six words of your own, and your loose leaves. The address names the puzzle, so you
+  can send it to a friend.
 - **Copy my result** appears once you have a best. It copies a line about that best, and then the
   puzzle's full address. If the browser refuses, the page shows the text instead.
 - Your cards and your best tree for each puzzle are kept in the browser, and shared by its tabs. A tab
@@ -30,7 +30,8 @@ It's written in Stet, whose pages are experimental. It has only been tried in Ch
   tries again, and saves the earlier ones too.
 - A damaged save opens as an empty album, and the page says so until a move or some help is saved. If
   it's damaged while the page is open, the cards stay, with the warning that they aren't saved.
-- **Undo** goes back to when the puzzle was opened, or to when another tab last changed its cards.
+- **Undo** goes back to when the puzzle was opened or thrown away, or to when another tab last changed
+  its cards.
 
 There are about 3,700 built-in words. Targets and hints keep to the 1,800 everyday ones, unless those
 can't join the cousins at all. You may use the rare ones too, which is how a target can be beaten. The
@@ -64,6 +65,20 @@ size. The only rare words that a hint gives are those in the target's tree.
 - The streak is the number of kept days in a row, ending today, or yesterday if today isn't kept.
 - While today isn't kept but still could be, showing an answer for its cousins, in any order, asks first.
 
+### Loose leaves
+- A leaf is any puzzle on which you've made a move, except the twelve recipes and the dailies up to
+  today's. So a future daily's cousins are a leaf until their day. The same cousins in another order are
+  a leaf of their own.
+- The tin ends with the leaves, if there are any, in alphabetical order of their cousins as written. Each
+  has its record, with no stamp. A saved entry is left out unless it's under three to six different
+  built-in words, written as the page saves them.
+- **Throw away** asks first, and then removes the leaf's cards and its best, as they are when you say yes.
+  No other puzzle changes. Help on those cousins still counts, and a kept day stays kept.
+- Any tab that has the puzzle open gets a clean page, with nothing to undo. The next move makes it a leaf
+  again. A tab that missed the throwing away refuses its next move, as if it had missed a move.
+- Throwing away is saved as a move is, with the same warning if that fails. The tin shows the warning
+  too, since it covers the field.
+
 ## Limits
 - The daily, the streak and the marks trust the device's clock and storage. Someone who changes the
   date, edits or clears what's saved, or looks at the answer in another browser can fool them.
@@ -77,9 +92,8 @@ size. The only rare words that a hint gives are those in the target's tree.
   other tab's help still counts in this one's marks.
 - Undo doesn't outlast a reload or a visit to another puzzle, so cards that were cleared by Start over
   are then gone. A best tree is kept.
-- The tin lists only a week of dailies and the twelve recipes. The cards of an older daily, a surprise
-  or a family of your own are saved, but only its address leads back to them. The same words in another
-  order are another puzzle, with the same help.
+- The tin lists only a week of dailies. The cards of an older one are saved, but only its address leads
+  back to them.
 - When a move resizes the album, a card may pass its edge during the 0.6 s glide, mostly on a phone.
 - The word lists were made by hand and haven't been checked against a dictionary, so a real word may be
   missing.
