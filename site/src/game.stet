@@ -10,6 +10,7 @@ import ./rules/board { Board }
 import ./rules/daily
 import ./rules/family { Family }
 import ./rules/help { Help }
+import ./rules/leaves { leaves_in }
 import ./rules/progress { Progress }
 import ./rules/puzzle { Puzzle, read_cousins }
 import ./rules/recipes { recipe_for, recipes }
@@ -95,6 +96,8 @@ task follow_board {
 pub fn link_to(key: Str) -> Href { "?cousins={key}" }
 
 pub fn has_played(key: Str) -> Bool { @saved.value.attempts.has(key) }
+
+pub fn leaves() -> List<Text> { leaves_in(@saved.value, calendar.today) }
 
 pub fn best_for(key: Str) -> Family? {
   cousins = read_cousins(key) catch _ { panic("{key} is a puzzle's key") }

@@ -2,7 +2,7 @@
 header { display: grid; grid-template-columns: 1fr auto auto; align-items: center; gap: 0 1rem; margin: 0; }
 h2 { margin: 0; font-size: 1.5rem; }
 
-nav, ol {
+nav, ol, ul {
   display: grid;
   grid-template-columns: repeat(auto-fill, minmax(15.5rem, 1fr));
   gap: 0.7rem;
@@ -53,6 +53,11 @@ label { font-size: 1rem; font-weight: bold; }
 input { flex: 1 1 14rem; width: auto; background: #fffaee; text-transform: uppercase; }
 #problem { color: var(--muted-foreground); font-style: italic; }
 #problem.mistake { color: var(--red-pencil); }
+
+.leaves { margin-top: 0.8rem; padding-top: 0.7rem; border-top: 3px double var(--border); }
+h3 { margin: 0; font-size: 1.2rem; }
+.leaves a { grid-template-rows: auto 1fr; }
+.leaves small { margin: 0; border-bottom: 1.5px solid #d98b83; font-size: 0.9rem; font-weight: bold; }
 
 /* On a phone, the past days go two abreast, so that the recipes aren't far below. */
 @media (max-width: 600px) {

@@ -33,6 +33,7 @@ pub view Tin(on.close) {
       }
     </ol>
     <OwnFamily on.open={on.close()}/>
+    <LooseLeaves on.open={on.close()}/>
   </dialog.Dialog>
 }
 
@@ -64,21 +65,39 @@ view Dailies(on.open) {
   </nav>
 }
 
-view Divider(title: Str, key_text: Str, target: Int, link: Href, on.open) {
+view LooseLeaves(on.open) {
+  live leaves = game.leaves()
+
+  if not @leaves.is_empty() {
+    <section class="leaves" aria-labelledby="leaves-heading">
+      <h3 id="leaves-heading">"Loose leaves"</h3>
+      <ul>
+        for leaf in @leaves {
+          <li>
+            <Divider key_text={leaf} link={game.link_to(leaf)} on.open={on.open()}/>
+          </li>
+        }
+      </ul>
+    </section>
+  }
+}
+
+// A leaf has no title, and no target to be stamped against.
+view Divider(title: Str? = none, key_text: Str, target: Int? = none, link: Href, on.open) {
   <a href={link} aria-current={if key_text == game.puzzle.key() { "page" }} on.click={on.open()}>
-    <strong>{title}</strong>
-    <small>{key_text.replace("-", " ")}</small>
+    if title is some(text) { <strong>{text}</strong> }
+    <small>{wording.cousins_in(key_text)}</small>
     <span class="record"><Record key_text={key_text} target={target}/></span>
   </a>
 }
 
-view Record(key_text: Str, target: Int) {
+view Record(key_text: Str, target: Int?) {
   if game.best_for(key_text) is some(best) {
     <span>
       {wording.lost_cards(best.score())}
       if game.mark_for(key_text) is some(help) { ", {wording.mark(help)}" }
     </span>
-    <Stamp standing={standing_of(best, target)}/>
+    if target is some(score) { <Stamp standing={standing_of(best, score)}/> }
   } else if game.has_played(key_text) {
     "Begun"
   }

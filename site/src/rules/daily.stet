@@ -10,13 +10,26 @@ pub const first_day = Date { year: 2027, month: 1, day: 1 }
 // to be searched for, and so that a new word in the dictionary can't change a date's cousins.
 const dailies_text: Str = embed "dailies.txt"
 const dailies: List<Text> = dailies_text.lines().map(line => Text(line))
+const cousin_count = 5
 
 // The key of the date's puzzle. The list is a whole number of weeks, so it can start again when it
 // runs out. The cousins then move up a place, which gives the player a clean page.
 pub fn key_for(date: Date) -> Text {
   require date >= first_day
 
-  days = time.days_between(first_day, date)
+  key_after(time.days_between(first_day, date))
+}
+
+// The keys of every daily up to today's.
+pub fn keys_through(today: Date) -> Set<Text> {
+  require today >= first_day
+
+  // Once each cousin has come first, the dailies only repeat.
+  count = min(time.days_between(first_day, today) + 1, dailies.size * cousin_count)
+  Set.of(List.filled_by(count, days => key_after(days)))
+}
+
+fn key_after(days: Int) -> Text {
   cousins = dailies[days % dailies.size].split('-').list()
   first = days / dailies.size % cousins.size
   (cousins[first..] + cousins[..first]).join("-")

@@ -1,0 +1,49 @@
+import ./progress { Attempt }
+import ./recipes { recipes }
+
+fn album_of(keys: [Text]) -> Progress {
+  Progress { attempts: Map.of(keys, key => (key, Attempt {})) }
+}
+
+fn day(number: Int) -> Date {
+  daily.first_day.plus_days(number) else panic("that's a date")
+}
+
+test "leaves are in order of their cousins as written, and a shorter family comes first" {
+  keys: List<Text> = [
+    "COLD-CORD-WARM",
+    "COLD-CORD-WARM-FISH",
+    "COLD-WARM-CORD",
+    "FISH-CAKE-SOUP-COLD-CORD-WARM",
+  ]
+  expect leaves_in(album_of([keys[3], keys[1], keys[2], keys[0]]), day(0)) == keys
+  expect leaves_in(Progress {}, day(0)).is_empty()
+}
+
+test "no recipe is a leaf, but its cousins in another order are" {
+  album = album_of(recipes.map(recipe => recipe.key) + ["BOOT-BEAN-BEET"])
+  expect leaves_in(album, day(0)) == ["BOOT-BEAN-BEET"]
+}
+
+test "a daily's cousins are a leaf until their day, even after the list has started again" {
+  number = each(1, 59, 1000, 1001, 1002, 2002, 4004, 5004)
+  key = daily.key_for(day(number))
+  album = album_of([key, daily.key_for(day(0))])
+  expect leaves_in(album, day(number - 1)) == [key]
+  expect leaves_in(album, day(number + each(0, 7, 1001, 2_000_000))).is_empty()
+}
+
+test "an entry that isn't under a family's key is left out" {
+  key: Text = each(
+    "XQZT-CAT",
+    "",
+    "-",
+    "COLD-WARM",
+    "COLD-COLD-WARM",
+    "COLD-CORD-WARM-FISH-CAKE-SOUP-MILK",
+    "cold-cord-warm",
+    "COLD CORD WARM",
+    "COLD-CORD-WARM-",
+  )
+  expect leaves_in(album_of([key, "COLD-CORD-WARM"]), day(0)) == ["COLD-CORD-WARM"]
+}
