@@ -181,6 +181,21 @@ pub fn undo_move() {
   if @history.undo(edit earlier) { save(earlier, "Undone.") }
 }
 
+// Returns false if the player would rather keep the leaf.
+pub fn throw_away(leaf: Text) -> ignorable Bool {
+  if not await dialog.confirm(
+    "Throw away {wording.cousins_in(leaf)}?",
+    accept: "Throw it away",
+    decline: "Keep it",
+    is_destructive: true,
+  ) {
+    return false
+  }
+
+  @saved.change(it => it.throw_away(leaf))
+  true
+}
+
 fn play(next: Board, report: Str) -> ignorable Bool {
   if next == @board { return true }
   @history.record(@board)

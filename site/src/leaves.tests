@@ -1,10 +1,11 @@
 // The tin's loose leaves. The clock starts on 1 March 2027, at 09:00.
 import test_tabs { BrowserTab, css, open_blank_tab, open_tab, wait }
-import ./playing { has_cards, write }
+import ./playing { best, has_cards, marked_best, streak, tally, write }
 
 with test_tabs
 
 const heading = "Loose leaves"
+const unsaved = "Your latest cards aren’t saved, and will be lost when you leave."
 
 fn play(tab: BrowserTab, key: Str, spellings: Str) {
   tab.visit("/?cousins={key}")
@@ -14,6 +15,13 @@ fn play(tab: BrowserTab, key: Str, spellings: Str) {
 fn listed(tab: BrowserTab) -> List<Text> { tab.texts(css(".leaves small")) }
 
 fn records(tab: BrowserTab) -> List<Text> { tab.texts(css(".leaves .record")) }
+
+// Opens the tin, and leaves it open.
+fn throw_away(tab: BrowserTab, cousins: Str) {
+  tab.click("Recipes")
+  tab.click("Throw away {cousins}")
+  tab.click("Throw it away")
+}
 
 test "a move makes a leaf, which shows its record with no stamp, and opens with its cards" {
   tab = open_tab("/?cousins=COLD-CORD-WARM")
@@ -75,4 +83,94 @@ test "an album from before the marks lists its leaves, and not an entry that can
   tab.visit("/")
   tab.click("Recipes")
   expect listed(tab) == ["COLD CORD WARM"] and records(tab) == ["2 lost cards"]
+}
+
+test "a leaf goes only after a yes, and the same cousins in another order keep their cards" {
+  tab = open_blank_tab()
+  play(tab, "BEET-BEAN-BOOT", "beat boat")
+  play(tab, "BOOT-BEAN-BEET", "beat boat")
+  tab.visit("/")
+  tab.click("Recipes")
+  (shown, saved) = (tab.screen(), tab.stored(:local, "recipe-card"))
+  tab.click("Throw away BOOT BEAN BEET")
+  expect tab.is_visible("Throw away BOOT BEAN BEET?") and tab.stored(:local, "recipe-card") == saved
+  if each(true, false) { tab.click("Keep it") } else { tab.press("escape") }
+  expect tab.screen() == shown and tab.stored(:local, "recipe-card") == saved
+  tab.click("Throw away BOOT BEAN BEET")
+  tab.click("Throw it away")
+  expect tab.is_visible("The recipe tin") and not tab.is_visible(heading)
+  tab.reload()
+  tab.click("Recipes")
+  expect not tab.is_visible(heading)
+  tab.click(css("dialog a", showing: "2. Winter Soup"))
+  expect has_cards(tab, "BEET-BEAN-BOOT-BEAT-BOAT") and best(tab) == "2"
+}
+
+test "the open puzzle stays open on a clean page, and its next move lists it again" {
+  tab = open_tab("/?cousins=BOOT-BEAN-BEET")
+  write(tab, "beat boat")
+  throw_away(tab, "BOOT BEAN BEET")
+  tab.click("Close")
+  expect has_cards(tab, "BOOT-BEAN-BEET") and tally(tab) == "0 2 3" and marked_best(tab) == "–"
+  expect tab.is_disabled("Undo")
+  expect not tab.is_visible("Back to my best") and not tab.is_visible("Copy my result")
+  write(tab, "mean beat boat")
+  expect best(tab) == "3" and tab.texts(css(".stamp")) == ["All joined"]
+  tab.click("Recipes")
+  expect listed(tab) == ["BOOT BEAN BEET"] and records(tab) == ["3 lost cards, unaided"]
+}
+
+test "another tab that has the leaf open gets a clean page too" {
+  (first, second) = (open_tab("/?cousins=COLD-CORD-WARM"), open_tab("/"))
+  write(first, "word")
+  throw_away(second, "COLD CORD WARM")
+  expect has_cards(first, "COLD-CORD-WARM") and first.is_disabled("Undo")
+}
+
+test "throwing a leaf away leaves the open puzzle's moves to be undone" {
+  tab = open_blank_tab()
+  play(tab, "COLD-CORD-WARM", "word")
+  play(tab, "COLD-WARM-CORD", "word worm")
+  throw_away(tab, "COLD CORD WARM")
+  expect listed(tab) == ["COLD WARM CORD"]
+  tab.click("Close")
+  tab.click("Undo")
+  expect has_cards(tab, "COLD-WARM-CORD-WORD") and best(tab) == "2"
+}
+
+test "a tab that missed another's moves doesn't write over them as it throws a leaf away" {
+  tab = open_tab("/?cousins=COLD-CORD-WARM")
+  write(tab, "word")
+  theirs = `{"attempts":{"COLD-CORD-WARM":{"lost":["WORD"]},"FISH-CAKE-SOUP":{"lost":["DISH"]}}}`
+  tab.store(:local, "recipe-card", theirs, is_heard: false)
+  throw_away(tab, "COLD CORD WARM")
+  tab.visit("/?cousins=FISH-CAKE-SOUP")
+  tab.click("Recipes")
+  expect listed(tab) == ["FISH CAKE SOUP"] and has_cards(tab, "FISH-CAKE-SOUP-DISH")
+}
+
+test "throwing away that can't be saved is warned of, and is saved with the next move" {
+  tab = open_tab("/?cousins=COLD-CORD-WARM")
+  write(tab, "word")
+  tab.set_storage_full(true)
+  throw_away(tab, "COLD CORD WARM")
+  expect not tab.is_visible(heading) and tab.is_visible(unsaved)
+  tab.set_storage_full(false)
+  tab.click(css("dialog a", showing: "1. Sunday Loaf"))
+  write(tab, "mink")
+  expect not tab.is_visible(unsaved)
+  tab.reload()
+  tab.click("Recipes")
+  expect not tab.is_visible(heading) and tally(tab) == "1 2 2"
+}
+
+test "throwing away doesn't take back an answer that was seen, so it can't win back a day" {
+  tab = open_tab("/?cousins=HARE-SAWS-PAYS-OARS-BATS")
+  tab.click("Show the target’s tree")
+  write(tab, "bars")
+  throw_away(tab, "HARE SAWS PAYS OARS BATS")
+  wait(24h)
+  tab.visit("/?day=today")
+  write(tab, "bars bays bare says")
+  expect marked_best(tab) == "4 after seeing the answer" and streak(tab) == "Streak: 0 days"
 }

@@ -56,6 +56,8 @@ input { flex: 1 1 14rem; width: auto; background: #fffaee; text-transform: upper
 
 .leaves { margin-top: 0.8rem; padding-top: 0.7rem; border-top: 3px double var(--border); }
 h3 { margin: 0; font-size: 1.2rem; }
+.leaves ul { grid-template-columns: repeat(auto-fill, minmax(min(20rem, 100%), 1fr)); }
+.leaves li { display: grid; grid-template-columns: minmax(0, 1fr) auto; gap: 0.5rem; align-items: center; }
 .leaves a { grid-template-rows: auto 1fr; }
 .leaves small { margin: 0; border-bottom: 1.5px solid #d98b83; font-size: 0.9rem; font-weight: bold; }
 

@@ -68,6 +68,12 @@ view Dailies(on.open) {
 view LooseLeaves(on.open) {
   live leaves = game.leaves()
 
+  action throw_away(leaf: Text) {
+    skip if running
+
+    await game.throw_away(leaf)
+  }
+
   if not @leaves.is_empty() {
     <section class="leaves" aria-labelledby="leaves-heading">
       <h3 id="leaves-heading">"Loose leaves"</h3>
@@ -75,6 +81,13 @@ view LooseLeaves(on.open) {
         for leaf in @leaves {
           <li>
             <Divider key_text={leaf} link={game.link_to(leaf)} on.open={on.open()}/>
+            <button
+              class="small"
+              aria-label="Throw away {wording.cousins_in(leaf)}"
+              on.click={throw_away(leaf)}
+            >
+              "Throw away"
+            </button>
           </li>
         }
       </ul>

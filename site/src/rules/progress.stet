@@ -129,6 +129,20 @@ pub fn Progress.play(edit self, puzzle: Puzzle, seen: Board, board: Board, today
   true
 }
 
+// Forgets a puzzle's cards, its best and that best's mark.
+pub fn Progress.throw_away(edit self, key: Str) {
+  claim not @attempts.has(key) and @attempt(key) == Attempt {}
+
+  // No other puzzle changes, and it's no way to take back help or to lose a kept day.
+  claim every other: Text {
+    if other != key { @attempts.get(other) == (old @attempts).get(other) }
+  }
+
+  claim identical(@help, old @help) and identical(@kept_days, old @kept_days)
+
+  @attempts.swap_remove(key)
+}
+
 // True if today isn't kept but still could be, and seeing an answer for these cousins would end
 // that.
 pub fn Progress.is_day_at_stake(self, cousins: [Word], today: Date) -> Bool {
