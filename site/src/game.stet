@@ -11,7 +11,7 @@ import ./rules/daily
 import ./rules/family { Family }
 import ./rules/help { Help }
 import ./rules/leaves { leaves_in }
-import ./rules/progress { Progress }
+import ./rules/progress { Progress, Seen }
 import ./rules/puzzle { Puzzle, read_cousins }
 import ./rules/recipes { recipe_for, recipes }
 import ./rules/streak { streak_on }
@@ -38,7 +38,7 @@ var last_hint: Hint? = none
 var history = undo.History<Board>.new()
 
 // The board that the history, the notice and the hint are about.
-var known_board: Board? = none
+var known: Seen? = none
 
 const album_key = "recipe-card"
 live saved = storage.slot(album_key, Progress {}, shows_notice: false)
@@ -64,6 +64,7 @@ pub live link: Href = if calendar.day is some(date) {
 }
 
 pub live board = @saved.value.attempt(@puzzle.key()).board(@puzzle.cousins())
+live seen = Seen { board: @board, is_played: has_played(@puzzle.key()) }
 pub live best = best_for(@puzzle.key())
 pub live mark = mark_for(@puzzle.key())
 pub live streak = streak_on(calendar.today, @saved.value.kept_days)
@@ -86,11 +87,11 @@ pub live rare_answer: Family? = match @best {
 }
 
 // The board also changes when a new puzzle opens, or when another tab plays this one. An undo would
-// then wipe out cards that it knows nothing about.
+// then wipe out cards that it knows nothing about, or bring back ones that were thrown away.
 task follow_board {
-  restart on @board
+  restart on @seen
 
-  if @known_board != @board { forget_moves() }
+  if @known != @seen { forget_moves() }
 }
 
 pub fn link_to(key: Str) -> Href { "?cousins={key}" }
@@ -206,13 +207,13 @@ fn play(next: Board, report: Str) -> ignorable Bool {
 fn save(next: Board, report: Str) -> ignorable Bool {
   if @saved.has_failed { take_stored_help() }
   calendar.look_at_clock()
-  (played, seen, today) = (copy @puzzle, copy @board, calendar.today)
-  if not @saved.change(it => it.play(played, seen, next, today)) {
+  (played, before, today) = (copy @puzzle, copy @seen, calendar.today)
+  if not @saved.change(it => it.play(played, before, next, today)) {
     forget_moves()
     return refuse("Another tab has changed these cards. Have a look, and try again.")
   }
 
-  @known_board = next
+  @known = Seen { board: next, is_played: true }
   tell(Notice { text: report })
   true
 }
@@ -230,12 +231,12 @@ fn take_stored_help() {
 // Saving help brings in any moves that this tab has missed, which would clear it off the page.
 fn catch_up() {
   @saved.read_again()
-  if @known_board != @board { forget_moves() }
+  if @known != @seen { forget_moves() }
 }
 
 fn forget_moves() {
   @history.clear()
-  @known_board = @board
+  @known = @seen
   tell(Notice {})
 }
 

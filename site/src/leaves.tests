@@ -1,6 +1,6 @@
 // The tin's loose leaves. The clock starts on 1 March 2027, at 09:00.
 import test_tabs { BrowserTab, css, open_blank_tab, open_tab, wait }
-import ./playing { best, has_cards, marked_best, streak, tally, write }
+import ./playing { best, has_cards, marked_best, notice, streak, tally, write }
 
 with test_tabs
 
@@ -125,6 +125,42 @@ test "another tab that has the leaf open gets a clean page too" {
   write(first, "word")
   throw_away(second, "COLD CORD WARM")
   expect has_cards(first, "COLD-CORD-WARM") and first.is_disabled("Undo")
+}
+
+test "a page that was clean already has nothing to undo either, whichever tab threw it away" {
+  tab = open_tab("/?cousins=COLD-CORD-WARM")
+  write(tab, "word worm")
+  tab.click("Start over")
+  tab.click("Show the target’s tree")
+  thrower = if each(true, false) { tab } else { open_tab("/") }
+  throw_away(thrower, "COLD CORD WARM")
+  thrower.click("Close")
+  expect tab.is_disabled("Undo") and has_cards(tab, "COLD-CORD-WARM") and best(tab) == "–"
+  expect notice(tab) == "Type a word that’s one letter away from any card."
+}
+
+test "a tab that missed the throwing away can't bring the cards back" {
+  tab = open_tab("/?cousins=COLD-CORD-WARM")
+  write(tab, "word worm")
+  tab.click(each("Undo", "Start over"))
+  theirs = `{"attempts":{}}`
+  tab.store(:local, "recipe-card", theirs, is_heard: false)
+  tab.type("Write a lost card", "bold")
+  tab.click(each("Undo", "Back to my best", "Paste it in"))
+  expect tab.stored(:local, "recipe-card") == theirs
+  expect notice(tab) == "Another tab has changed these cards. Have a look, and try again."
+  expect tab.is_disabled("Undo") and has_cards(tab, "COLD-CORD-WARM") and best(tab) == "–"
+  tab.click("Paste it in")
+  expect has_cards(tab, "COLD-CORD-WARM-BOLD")
+}
+
+test "a tab that finds out by asking for a hint shows the hint, with nothing to undo" {
+  tab = open_tab("/?cousins=COLD-CORD-WARM")
+  write(tab, "word")
+  tab.click("Start over")
+  tab.store(:local, "recipe-card", `{"attempts":{}}`, is_heard: false)
+  tab.click("Hint")
+  expect tab.is_disabled("Undo") and notice(tab).starts_with("Look again")
 }
 
 test "throwing a leaf away leaves the open puzzle's moves to be undone" {

@@ -2,7 +2,7 @@ import random
 import ../rules/advice { spare_cards }
 import ../rules/board { Board }
 import ../rules/helpers { list, word }
-import ../rules/progress { Progress }
+import ../rules/progress { Progress, Seen }
 import ../rules/words
 
 fn sheet_of(cousins: Str, lost: Str, format: Format = :wide) -> Sheet {
@@ -63,7 +63,7 @@ test "all that a move works out is done in time, with every everyday word on the
   cousins = list(each("MALT BALL PALE", "MALT UGLY ENVY"))
   board = Board(cousins, lost: words.everyday())
   var progress = Progress {}
-  expect progress.record("all", Board(cousins), board)
+  expect progress.record("all", Seen { board: Board(cousins), is_played: false }, board)
   expect spare_cards(board).is_empty() == cousins.has(word("UGLY"))
   expect lay_out(board.trees(), :wide).spots.size == words.everyday().size
 }

@@ -24,6 +24,10 @@ pub data Progress {
 
 Progress is Json
 
+// What a tab knows of its puzzle. The board alone won't do, since one that has no lost cards looks
+// the same after it has been thrown away.
+pub data Seen { board: Board, is_played: Bool }
+
 pub fn Attempt.board(self, cousins: [Word]) -> Board {
   proved require cousins.size > 0 and has_no_repeats(cousins)
   claim result.cousins == cousins
@@ -68,14 +72,14 @@ pub fn Progress.take_help(edit self, cousins: [Word], more: Help) {
 }
 
 // Saves a move from the board that the player could see to this one. Returns false if that's no
-// longer the board that's saved, which means that another tab has played.
-pub fn Progress.record(edit self, key: Str, seen: Board, board: Board) -> Bool {
+// longer the board that's saved, which means that another tab has played or thrown it away.
+pub fn Progress.record(edit self, key: Str, seen: Seen, board: Board) -> Bool {
   // No saved card is ever lost unless the player had it in front of them.
   claim every word in (old @attempt(key)).board(board.cousins).lost {
-    seen.has(word) or @attempt(key).board(board.cousins).has(word)
+    seen.board.has(word) or @attempt(key).board(board.cousins).has(word)
   }
 
-  claim result == ((old @attempt(key)).board(board.cousins) == seen)
+  claim result == is_latest(seen, old self, key, board.cousins)
   claim if result { is_recorded(board, old @attempt(key), @attempt(key)) }
   claim if result {
     is_marked(board, old @help_on(board.cousins), old @attempt(key), @attempt(key))
@@ -87,18 +91,19 @@ pub fn Progress.record(edit self, key: Str, seen: Board, board: Board) -> Bool {
     if other != key { @attempt(other) == old @attempt(other) }
   }
 
-  if @attempt(key).board(board.cousins) != seen { return false }
+  if @attempt(key).board(board.cousins) != seen.board { return false }
+  if seen.is_played and not @attempts.has(key) { return false }
   help = @help_on(board.cousins)
   @attempts.get_or_insert(key, Attempt {}).record(board, help)
   true
 }
 
 // Records a move that's made on this date, and keeps the day if the move has earned it.
-pub fn Progress.play(edit self, puzzle: Puzzle, seen: Board, board: Board, today: Date) -> Bool {
+pub fn Progress.play(edit self, puzzle: Puzzle, seen: Seen, board: Board, today: Date) -> Bool {
   require today >= daily.first_day
   spec key = puzzle.key()
   spec help = old @help_on(board.cousins)
-  claim result == ((old @attempt(key)).board(board.cousins) == seen)
+  claim result == is_latest(seen, old self, key, board.cousins)
   claim if result { is_recorded(board, old @attempt(key), @attempt(key)) }
   claim if result { is_marked(board, help, old @attempt(key), @attempt(key)) }
   claim if not result { identical(self, old self) }
@@ -151,6 +156,13 @@ pub fn Progress.is_day_at_stake(self, cousins: [Word], today: Date) -> Bool {
   daily.has_cousins(today, cousins)
     and not @kept_days.has(today)
     and not @help_on(cousins).has_seen_answer
+}
+
+// The tab has the cards that are saved, and hasn't missed their being thrown away.
+spec fn is_latest(seen: Seen, album: Progress, key: Str, cousins: [Word]) -> Bool {
+  require cousins.size > 0 and has_no_repeats(cousins)
+
+  album.attempt(key).board(cousins) == seen.board and (album.attempts.has(key) or not seen.is_played)
 }
 
 // The board in play is read back after every move, so it has to come back the same. The best is the
