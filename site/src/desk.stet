@@ -53,11 +53,7 @@ pub view CardForm(edit typed: Text) {
       }
     </p>
     // On a phone, the form is the one part of the page that stays in view.
-    if game.is_unsaved {
-      <p class="alert danger" role="alert">
-        "Your latest cards aren’t saved, and will be lost when you leave."
-      </p>
-    }
+    if game.is_unsaved { <p class="alert danger" role="alert">{wording.unsaved}</p> }
   </form>
 }
 

@@ -1,6 +1,8 @@
 // The tin's loose leaves. The clock starts on 1 March 2027, at 09:00.
+import json
 import test_tabs { BrowserTab, css, open_blank_tab, open_tab, wait }
 import ./playing { best, has_cards, marked_best, notice, streak, tally, write }
+import ./rules/progress { Attempt, Progress }
 
 with test_tabs
 
@@ -190,7 +192,7 @@ test "throwing away that can't be saved is warned of, and is saved with the next
   write(tab, "word")
   tab.set_storage_full(true)
   throw_away(tab, "COLD CORD WARM")
-  expect not tab.is_visible(heading) and tab.is_visible(unsaved)
+  expect not tab.is_visible(heading) and tab.texts(css("[role=alert]")) == [unsaved, unsaved]
   tab.set_storage_full(false)
   tab.click(css("dialog a", showing: "1. Sunday Loaf"))
   write(tab, "mink")
@@ -209,4 +211,57 @@ test "throwing away doesn't take back an answer that was seen, so it can't win b
   tab.visit("/?day=today")
   write(tab, "bars bays bare says")
   expect marked_best(tab) == "4 after seeing the answer" and streak(tab) == "Streak: 0 days"
+}
+
+// Opens the tin on an album in which each of these puzzles has been begun.
+fn tin_with(tab: BrowserTab, keys: [Text]) {
+  album = Progress { attempts: Map.of(keys, key => (key, Attempt {})) }
+  tab.store(:local, "recipe-card", json.encode(album))
+  tab.visit("/")
+  tab.click("Recipes")
+}
+
+test "the keyboard opens leaves and throws them away, and the focus goes to a neighbor" {
+  tab = open_blank_tab()
+  tin_with(tab, ["BOOT-BEAN-BEET", "COLD-CORD-WARM", "FISH-CAKE-SOUP"])
+  tab.focus("Surprise me")
+  for _ in 0..4 { tab.press("tab") }
+  expect tab.is_focused("Throw away COLD CORD WARM")
+  tab.press(each("enter", "space"))
+  expect tab.is_focused("Keep it")
+  tab.press(each("enter", "escape"))
+  expect tab.is_focused("Throw away COLD CORD WARM") and listed(tab).size == 3
+  for next in ["Throw away FISH CAKE SOUP", "Throw away BOOT BEAN BEET", "Close"] {
+    for key in ["enter", "tab", "enter"] { tab.press(key) }
+    expect tab.is_focused(next)
+  }
+
+  expect not tab.is_visible(heading)
+  tin_with(tab, ["COLD-CORD-WARM"])
+  tab.focus("Surprise me")
+  for key in ["tab", "enter"] { tab.press(key) }
+  expect has_cards(tab, "COLD-CORD-WARM")
+}
+
+fn many_leaves() -> List<Text> {
+  ["BOOT", "COLD", "FISH", "GOWN", "MOWN", "WARM", "WOMB", "WORM"].flat_map(
+    first => ["MAMA", "MEMO", "MOOD"].map(last => "{first}-DUCK-CAKE-CORN-LOVE-{last}")
+  )
+}
+
+test "leaves fit a phone, and the warning is in view without covering the focus" {
+  tab = open_blank_tab()
+  tab.resize(each(320, 390, 620), 700)
+  tin_with(tab, many_leaves())
+  tab.set_storage_full(true)
+  tab.press_in("Throw away BOOT DUCK CAKE CORN LOVE MAMA", "enter")
+  for key in ["tab", "enter"] { tab.press(key) }
+  for _ in 0..12 {
+    (focused, warning) = (tab.bounding_box(css(":focus")), tab.bounding_box(css("dialog .alert")))
+    expect focused.y + focused.height <= warning.y and warning.y + warning.height <= 700.0
+    tab.press("tab")
+  }
+
+  expect not tab.overflows_horizontally(css("dialog"))
+  expect not tab.overflows_horizontally(css(".leaves li:first-child"))
 }

@@ -22,15 +22,16 @@ a {
   grid-template-rows: auto auto 1fr;
   height: 100%;
   padding: 0.4rem 0.7rem;
-  background: #fffaee;
-  box-shadow: 1px 2px 4px #3d260f4d;
   color: inherit;
   text-decoration: none;
   transition: rotate 150ms;
 }
 
-a:hover { rotate: -1.2deg; }
-a[aria-current] { outline: 2px solid var(--green-ink); }
+/* A leaf's card has its button on it too, so the link is only a part of it. */
+nav a, ol a, .leaves li { background: #fffaee; box-shadow: 1px 2px 4px #3d260f4d; }
+nav a:hover, ol a:hover { rotate: -1.2deg; }
+.leaves a:hover small { color: var(--red-pencil); }
+nav a[aria-current], ol a[aria-current], .leaves li:has([aria-current]) { outline: 2px solid var(--green-ink); }
 a strong { border-bottom: 1.5px solid #d98b83; font-style: italic; }
 a small { margin-top: 0.25rem; color: #23407c; font-size: 0.75rem; word-spacing: 0.2em; }
 
@@ -57,9 +58,14 @@ input { flex: 1 1 14rem; width: auto; background: #fffaee; text-transform: upper
 .leaves { margin-top: 0.8rem; padding-top: 0.7rem; border-top: 3px double var(--border); }
 h3 { margin: 0; font-size: 1.2rem; }
 .leaves ul { grid-template-columns: repeat(auto-fill, minmax(min(20rem, 100%), 1fr)); }
-.leaves li { display: grid; grid-template-columns: minmax(0, 1fr) auto; gap: 0.5rem; align-items: center; }
+.leaves li { display: grid; grid-template-columns: minmax(0, 1fr) auto; align-items: center; }
 .leaves a { grid-template-rows: auto 1fr; }
+.leaves button { min-height: 2.6rem; margin-inline-end: 0.5rem; padding-inline: 0.5rem; font-size: 0.85rem; }
 .leaves small { margin: 0; border-bottom: 1.5px solid #d98b83; font-size: 0.9rem; font-weight: bold; }
+
+/* The warning stays in view, and whatever has the focus is scrolled clear of it. */
+.tin:has(.alert) { scroll-padding-bottom: 7rem; }
+.alert { position: sticky; bottom: 0; border-left: 4px solid var(--red-pencil); line-height: 1.25; }
 
 /* On a phone, the past days go two abreast, so that the recipes aren't far below. */
 @media (max-width: 600px) {

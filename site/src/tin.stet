@@ -16,7 +16,9 @@ pub view Tin(on.close) {
     <header>
       <h2>"The recipe tin"</h2>
       <Streak/>
-      <button class="icon" aria-label="Close" on.click={on.close()}><Icon name={icons.x}/></button>
+      <button id="close-tin" class="icon" aria-label="Close" on.click={on.close()}>
+        <Icon name={icons.x}/>
+      </button>
     </header>
     <Dailies on.open={on.close()}/>
     <ol>
@@ -34,6 +36,8 @@ pub view Tin(on.close) {
     </ol>
     <OwnFamily on.open={on.close()}/>
     <LooseLeaves on.open={on.close()}/>
+    // The tin covers the warning that's under the field.
+    if game.is_unsaved { <p class="alert danger" role="alert">{wording.unsaved}</p> }
   </dialog.Dialog>
 }
 
@@ -71,7 +75,11 @@ view LooseLeaves(on.open) {
   action throw_away(leaf: Text) {
     skip if running
 
-    await game.throw_away(leaf)
+    if not await game.throw_away(leaf) { return }
+
+    // The button that had the focus has gone with its leaf.
+    neighbor = @leaves.first_where(other => other > leaf) else @leaves.last()
+    Window.focus(if neighbor is some(other) { "throw-{other}" } else { "close-tin" })
   }
 
   if not @leaves.is_empty() {
@@ -82,6 +90,7 @@ view LooseLeaves(on.open) {
           <li>
             <Divider key_text={leaf} link={game.link_to(leaf)} on.open={on.open()}/>
             <button
+              id="throw-{leaf}"
               class="small"
               aria-label="Throw away {wording.cousins_in(leaf)}"
               on.click={throw_away(leaf)}

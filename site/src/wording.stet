@@ -8,6 +8,8 @@ import ./rules/advice { Hint }
 import ./rules/board { Board, Refusal }
 import ./rules/words { Word, distance, is_slip, word_size }
 
+pub const unsaved = "Your latest cards aren’t saved, and will be lost when you leave."
+
 // Such as "MALT, MILK and MINT".
 pub fn listed(found: [Word]) -> Text {
   texts = found.map(word => word.text)

@@ -162,7 +162,8 @@ pub fn Progress.is_day_at_stake(self, cousins: [Word], today: Date) -> Bool {
 spec fn is_latest(seen: Seen, album: Progress, key: Str, cousins: [Word]) -> Bool {
   require cousins.size > 0 and has_no_repeats(cousins)
 
-  album.attempt(key).board(cousins) == seen.board and (album.attempts.has(key) or not seen.is_played)
+  album.attempt(key).board(cousins) == seen.board
+    and (album.attempts.has(key) or not seen.is_played)
 }
 
 // The board in play is read back after every move, so it has to come back the same. The best is the

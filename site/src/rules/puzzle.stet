@@ -30,8 +30,8 @@ pub fn Puzzle.key(self) -> Text { key_of(@cousins()) }
 
 fn key_of(cousins: [Word]) -> Text { cousins.map(word => word.text).join("-") }
 
-// True if the text is a family's cousins, written as in a key. Whether they can be joined would take
-// a search.
+// True if the text is a family's cousins, written as in a key. Whether they can be joined would
+// take a search.
 pub fn is_key(text: Str) -> Bool {
   cousins = read_cousins(text) catch _ { return false }
   fewest_cousins <= cousins.size <= most_cousins and key_of(cousins) == text
