@@ -2,12 +2,16 @@ import widgets/dialog
 import ./calendar
 import ./desk { CardForm, RecipeNote, Tally, Tools }
 import ./game
+import ./rules/progress { Progress }
 import ./sharing { BrowserCopier, Copier, Sharing }
 import ./tin { Tin }
 import ./tree_page { TreePage }
 import ./verdict { Story, Verdict }
 
 with Copier = BrowserCopier {}
+
+// Nothing is thrown away until the player has said yes.
+claim before Progress.throw_away(_, _) { dialog.confirm returned true }
 
 view Page() {
   var typed = ""

@@ -11,6 +11,7 @@ pub const first_day = Date { year: 2027, month: 1, day: 1 }
 const dailies_text: Str = embed "dailies.txt"
 const dailies: List<Text> = dailies_text.lines().map(line => Text(line))
 const cousin_count = 5
+const cycle_days = dailies.size * cousin_count
 
 // The key of the date's puzzle. The list is a whole number of weeks, so it can start again when it
 // runs out. The cousins then move up a place, which gives the player a clean page.
@@ -23,15 +24,35 @@ pub fn key_for(date: Date) -> Text {
 // The keys of every daily up to today's.
 pub fn keys_through(today: Date) -> Set<Text> {
   require today >= first_day
+  claim every key: Text { result.has(key) == has_come(key, today) }
 
   // Once each cousin has come first, the dailies only repeat.
-  count = min(time.days_between(first_day, today) + 1, dailies.size * cousin_count)
-  Set.of(List.filled_by(count, days => key_after(days)))
+  count = min(time.days_between(first_day, today) + 1, cycle_days)
+  keys = List.filled_by(count, days => key_after(days))
+  prove every days in 0..=time.days_between(first_day, today) { keys.has(key_after(days)) } by {
+    repeats(days)
+    prove keys[days % cycle_days] == key_after(days)
+  }
+
+  Set.of(keys)
+}
+
+// True if this is the key of today's daily, or of an earlier one.
+pub spec fn has_come(key: Str, today: Date) -> Bool {
+  any days in 0..=time.days_between(first_day, today) { key_after(days) == key }
+}
+
+proof fn repeats(days: Int) {
+  require 0 <= days <= 7_000_000
+  claim key_after(days) == key_after(days % cycle_days)
+
+  prove days % cycle_days % dailies.size == days % dailies.size
+  prove days % cycle_days / dailies.size % cousin_count == days / dailies.size % cousin_count
 }
 
 fn key_after(days: Int) -> Text {
   cousins = dailies[days % dailies.size].split('-').list()
-  first = days / dailies.size % cousins.size
+  first = days / dailies.size % cousin_count
   (cousins[first..] + cousins[..first]).join("-")
 }
 

@@ -1,5 +1,8 @@
+import random
 import ./progress { Attempt }
-import ./recipes { recipes }
+import ./puzzle { Puzzle }
+import ./surprise { surprise }
+import ./words
 
 fn album_of(keys: [Text]) -> Progress {
   Progress { attempts: Map.of(keys, key => (key, Attempt {})) }
@@ -46,4 +49,16 @@ test "an entry that isn't under a family's key is left out" {
     "COLD-CORD-WARM-",
   )
   expect leaves_in(album_of([key, "COLD-CORD-WARM"]), day(0)) == ["COLD-CORD-WARM"]
+}
+
+test "any three to six built-in words, in any order, are listed once they've been played" {
+  var shuffled = words.all(), rng = random.new(each(0..10))
+  rng.shuffle(edit shuffled)
+  keys = shuffled[..120].chunks(each(3..=6)).map(family => family.map(it => it.text).join("-"))
+  expect leaves_in(album_of(keys), day(0)) == keys.sorted()
+}
+
+test "a surprise, or a family however it was typed, is listed under the key that it's saved by" {
+  played = if each(true, false) { surprise(7) } else { Puzzle.read(" cold,Cord - WARM ") }
+  expect leaves_in(album_of([played.key()]), day(0)) == [played.key()]
 }

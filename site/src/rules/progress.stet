@@ -109,6 +109,11 @@ pub fn Progress.play(edit self, puzzle: Puzzle, seen: Seen, board: Board, today:
   claim if not result { identical(self, old self) }
   claim identical(@help, old @help)
 
+  // A move puts its puzzle in the album, and neither adds another nor takes one out.
+  claim every other: Text {
+    @attempts.has(other) == (old @attempts.has(other) or (result and other == key))
+  }
+
   // A mark that changes never owns up to less help than the album had taken.
   claim @attempt(key).mark == (old @attempt(key)).mark
     or (@attempt(key).mark is some(mark) and mark.includes(help))
