@@ -1,7 +1,10 @@
 // The tin's loose leaves. The clock starts on 1 March 2027, at 09:00.
 import json
+import random
 import test_tabs { BrowserTab, css, open_blank_tab, open_tab, wait }
+import time { Date }
 import ./playing { best, has_cards, marked_best, notice, streak, tally, write }
+import ./rules/daily
 import ./rules/progress { Attempt, Progress }
 
 with test_tabs
@@ -213,6 +216,23 @@ test "throwing away doesn't take back an answer that was seen, so it can't win b
   expect marked_best(tab) == "4 after seeing the answer" and streak(tab) == "Streak: 0 days"
 }
 
+test "a yes holds for the leaf that was asked about, whatever has changed since" {
+  tab = open_tab("/?cousins=HARE-SAWS-PAYS-OARS-BATS")
+  write(tab, "bars")
+  tab.click("Recipes")
+  tab.click("Throw away HARE SAWS PAYS OARS BATS")
+  other = open_blank_tab()
+  play(other, "BOOT-BEAN-BEET", "beat")
+  match each(0..3) {
+    0 => play(other, "HARE-SAWS-PAYS-OARS-BATS", "bays")
+    1 => throw_away(other, "HARE SAWS PAYS OARS BATS")
+    else => wait(24h)
+  }
+
+  tab.click("Throw it away")
+  expect listed(tab) == ["BOOT BEAN BEET"] and has_cards(tab, "HARE-SAWS-PAYS-OARS-BATS")
+}
+
 // Opens the tin on an album in which each of these puzzles has been begun.
 fn tin_with(tab: BrowserTab, keys: [Text]) {
   album = Progress { attempts: Map.of(keys, key => (key, Attempt {})) }
@@ -264,4 +284,115 @@ test "leaves fit a phone, and the warning is in view without covering the focus"
 
   expect not tab.overflows_horizontally(css("dialog"))
   expect not tab.overflows_horizontally(css(".leaves li:first-child"))
+}
+
+test "a double click on Throw away isn't a yes, even where the yes comes up under it" {
+  button = "Throw away FISH DUCK CAKE CORN LOVE MAMA"
+  tab = open_blank_tab()
+  tab.resize(360, 740)
+  tin_with(tab, many_leaves())
+  tab.click(button)
+  wait(1s)
+  yes = tab.bounding_box("Throw it away")
+  tab.click("Keep it")
+  tab.scroll_by(css(".tin"), 0.0, tab.bounding_box(button).y - yes.y)
+  wait(1s)
+  box = tab.bounding_box(button)
+  expect yes.x < box.x + box.width / 2.0 < yes.x + yes.width
+  expect yes.y < box.y + box.height / 2.0 < yes.y + yes.height
+  tab.double_click(button)
+  expect tab.is_visible("Keep it") and listed(tab).size == many_leaves().size
+}
+
+test "two hundred leaves are each listed once" {
+  future = Date { year: 2028, month: 1, day: 1 }.through(Date { year: 2028, month: 12, day: 31 })
+  keys = future[..200].map(date => daily.key_for(date))
+  tab = open_blank_tab()
+  tin_with(tab, keys)
+  expect listed(tab) == keys.sorted().map(key => key.replace("-", " "))
+}
+
+// In alphabetical order. Both cards, written in turn, finish each. Winter Soup is the first.
+const families: List<(Text, List<Text>)> = [
+  ("BEET BEAN BOOT", ["BEAT", "BOAT"]),
+  ("BOOT BEAN BEET", ["BEAT", "BOAT"]),
+  ("COLD CORD WARM", ["WORD", "WORM"]),
+]
+
+data Leaf { cards: Int = 0, is_played: Bool = false, has_best: Bool = false }
+
+// `earlier` has the numbers of cards that Undo would go back to.
+data Player { open: Int, earlier: List<Int> = [] }
+data Model { album: List<Leaf>, players: List<Player> }
+
+fn Model.move(edit self, mover: Int, cards: Int) {
+  at = @players[mover].open
+  @album[at] = Leaf { cards, is_played: true, has_best: @album[at].has_best or cards == 2 }
+  if @players[1 - mover].open == at { @players[1 - mover].earlier.clear() }
+}
+
+type Step = play | undo | start_over | open | throw_away | decline
+
+const steps: List<Step> = Step.all + List.filled(3, Step.play)
+
+fn Model.take_step(edit self, tab: BrowserTab, mover: Int, edit rng: random.Rng) {
+  (open, chosen) = (@players[mover].open, rng.below(families.size))
+  (cards, cousins) = (@album[open].cards, families[chosen].0)
+  step = rng.choice(steps) else panic("there are steps")
+  match step {
+    :play => if cards < 2 {
+      write(tab, families[open].1[cards])
+      @players[mover].earlier.push(cards)
+      @move(mover, cards + 1)
+    }
+    :undo => {
+      @move(mover, @players[mover].earlier.pop() else return)
+      tab.click("Undo")
+    }
+    :start_over => if cards > 0 {
+      tab.click("Start over")
+      @players[mover].earlier.push(cards)
+      @move(mover, 0)
+    }
+    :open => {
+      tab.visit("/?cousins={cousins.replace(" ", "-")}")
+      @players[mover] = Player { open: chosen }
+    }
+    :throw_away | :decline => if chosen > 0 and @album[chosen].is_played {
+      tab.click("Recipes")
+      tab.click("Throw away {cousins}")
+      tab.click(if step is :decline { "Keep it" } else { "Throw it away" })
+      tab.click("Close")
+      if step is :decline { return }
+      @album[chosen] = Leaf {}
+      for edit player in @players {
+        if player.open == chosen { player.earlier.clear() }
+      }
+    }
+  }
+}
+
+test "two tabs that play and throw away at random follow a plain model" {
+  set_time_limit(120s)
+  var rng = random.new(each(0..5))
+  var model = Model { album: List.filled(3, Leaf {}), players: List.filled(2, Player { open: 1 }) }
+  tabs = [open_tab("/?cousins=BOOT-BEAN-BEET"), open_tab("/?cousins=BOOT-BEAN-BEET")]
+  watcher = open_tab("/")
+  watcher.click("Recipes")
+  for _ in 0..50 {
+    mover = rng.below(2)
+    model.take_step(tabs[mover], mover, edit rng)
+    for at, player in model.players {
+      leaf = model.album[player.open]
+      expect tally(tabs[at]).starts_with("{leaf.cards} 2 ")
+      expect best(tabs[at]) == if leaf.has_best { "2" } else { "–" }
+      expect tabs[at].is_disabled("Undo") == player.earlier.is_empty()
+    }
+
+    played = [1, 2].filter(at => model.album[at].is_played)
+    expect listed(watcher) == played.map(at => families[at].0)
+    expect records(watcher) == played.map(
+      at => Text(if model.album[at].has_best { "2 lost cards, unaided" } else { "Begun" })
+    )
+  }
 }
