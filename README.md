@@ -72,8 +72,9 @@ size. The only rare words that a hint gives are those in the target's tree.
 - The tin ends with the leaves, if there are any, in alphabetical order of their cousins as written. Each
   has its record, with no stamp. A saved entry is left out unless it's under three to six different
   built-in words, written as the page saves them.
-- **Throw away** asks first, and then removes the leaf's cards and its best, as they are when you say yes.
-  No other puzzle changes. Help on those cousins still counts, and a kept day stays kept.
+- **Throw away** asks first, and then removes the leaf's cards and its best, as they are when you say yes,
+  even if midnight has just made it today's recipe. No other puzzle changes. Help on those cousins still
+  counts, and a kept day stays kept. The focus goes to a neighboring leaf's button, or else to Close.
 - Any tab that has the puzzle open gets a clean page, with nothing to undo. The next move makes it a leaf
   again. A tab that missed the throwing away refuses its next move, as if it had missed a move.
 - Throwing away is saved as a move is, with the same warning if that fails. The tin shows the warning
@@ -94,6 +95,8 @@ size. The only rare words that a hint gives are those in the target's tree.
   are then gone. A best tree is kept.
 - The tin lists only a week of dailies. The cards of an older one are saved, but only its address leads
   back to them.
+- The tin doesn't solve its leaves. So built-in words that make no puzzle are listed, if the save was
+  edited to hold them, and open as a broken link.
 - When a move resizes the album, a card may pass its edge during the 0.6 s glide, mostly on a phone.
 - The word lists were made by hand and haven't been checked against a dictionary, so a real word may be
   missing.
@@ -117,9 +120,10 @@ These are proved of the code in site/src/rules, for every input:
   changes nothing else.
 - A puzzle that opens has the cousins that were asked for, in order and with no repeats, and needs at
   least one lost card in its target's tree.
-- A move is recorded exactly when the board that it was made on is the album's latest, and otherwise
-  changes nothing. So a move never drops a card from the album unless it was on that board. Storing
-  the album in the browser, and the warning when that fails, are only tested.
+- A move is recorded exactly when the board that it was made on is the album's latest, and the puzzle
+  hasn't gone from the album since the tab saw it there. Otherwise it changes nothing. So a move never
+  drops a card from the album unless it was on that board. Storing the album in the browser, and the
+  warning when that fails, are only tested.
 - A board that's turned into saved words comes back the same, and leaves what's saved under other keys
   alone. The best is then the smaller of the earlier best and that board's finished tree, so it never
   gets worse. Laying it out again gives a finished tree with the same score.
@@ -138,6 +142,14 @@ These are proved of the code in site/src/rules, for every input:
 - The streak is the number of kept days in a row, ending today, or yesterday if today isn't kept.
 - A `?day=` is accepted exactly when it's "today" or a date from 1 January 2027 to today, and gives that
   date.
+- **The leaves are just the album's entries that have a well-formed key, and aren't a recipe or a daily
+  up to today's.** Each comes once, in alphabetical order. A recorded move puts its puzzle in the album,
+  and no move adds another or takes one out. Which keys are well formed is only tested.
+- **Throwing a leaf away takes its entry out, and changes no other puzzle, no help and no kept day.**
+
+This is proved of the whole page:
+- **It throws nothing away until a question has been answered yes.** That the question names the same
+  leaf is only tested.
 
 The proofs stop here:
 - They're about calls that return. They don't rule out a panic, or a search that never ends.
@@ -172,17 +184,21 @@ These are only tested:
 - What today is, in several time zones and across midnight, and that it's the date that a move is given.
 - That the page counts each hint and answer as help, words the marks rightly, and asks before giving up
   today. Random sessions compare the marks, the question and the streak with plain models.
+- That every puzzle's key is well formed, and that the tin shows each leaf with its record, from old
+  albums too. That throwing one away leaves a clean page with nothing to undo, in every tab: random
+  sessions in two tabs are compared with a plain model. That it works by keyboard, and fits a phone.
 - What Copy my result copies, and that an album from before the marks still opens.
 - Undo, the browser's storage, two tabs at once, that a puzzle's address opens the same puzzle, and that
   no two puzzles are saved under one key.
 
 Speed, and the date after a device has slept, were only checked by hand in Chromium. With 1,000 days
 played, the tin opens in about 0.05 s and a daily in 0.2 s, or 0.2 s and 0.7 s on a CPU slowed four times.
+With 200 finished leaves as well, the tin opens in about 0.1 s, or 0.35 s.
 
 ## The code
 | In site/src | What it has |
 |-|-|
-| rules/ | Words, trees, the player's board, the search, hints, recipes, dailies, help and the streak. It has no vars or views |
+| rules/ | Words, trees, the player's board, the search, hints, recipes, dailies, help, the streak and the leaves. It has no vars or views |
 | album/ | The layout and the SVG: pen strokes, cards, portraits and stains |
 | game.stet | The state, and what the player can do to it |
 | calendar.stet | Today's date, and the day that the address asks for |
@@ -194,4 +210,5 @@ just the new lines.
 
 It uses Stet's look, dialog, icons, extra/zoomable and extra/undo. It leaves out toasts, since a message
 about a word belongs under the field, and should stay there while the word is corrected. For the same
-reason, "Copied." stays beside its button, where the text goes if the browser refuses.
+reason, "Copied." stays beside its button, where the text goes if the browser refuses. The leaves
+are cards like the tin's others, with no columns to sort or filter, so they don't use extra/data_table.
