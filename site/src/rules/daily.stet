@@ -31,7 +31,6 @@ pub fn keys_through(today: Date) -> Set<Text> {
   keys = List.filled_by(count, days => key_after(days))
   prove every days in 0..=time.days_between(first_day, today) { keys.has(key_after(days)) } by {
     repeats(days)
-    prove keys[days % cycle_days] == key_after(days)
   }
 
   Set.of(keys)
@@ -45,9 +44,6 @@ pub spec fn has_come(key: Str, today: Date) -> Bool {
 proof fn repeats(days: Int) {
   require 0 <= days <= 7_000_000
   claim key_after(days) == key_after(days % cycle_days)
-
-  prove days % cycle_days % dailies.size == days % dailies.size
-  prove days % cycle_days / dailies.size % cousin_count == days / dailies.size % cousin_count
 }
 
 fn key_after(days: Int) -> Text {
