@@ -102,60 +102,66 @@ size. The only rare words that a hint gives are those in the target's tree.
   missing.
 
 ## The rules that it keeps
-These are proved of the code in site/src/rules, for every input:
-- **Every card is a built-in word, and every link in a tree changes exactly one letter.** The links
-  that the story and the hints are read from are just the tree's own.
-- **A finished tree connects all the cousins, without a loop.** Each card but the top one has a single
-  link to an earlier card. The tree has all of the player's cards and no others, and if those cards can
-  be made into one tree in any way, they count as finished.
+These are proved of the code in site/src/rules, for every input. No proof covers how the page uses that
+code: which puzzle and date it hands over, what it draws, or what the browser stores.
+
+Cards and trees:
+- **Every card is a built-in word, and every link in a tree changes exactly one letter.** The story and
+  the hints use the tree's own links.
+- **A finished tree connects all the cousins, without a loop.** It has all of the player's cards and no
+  others. If those cards can be made into one tree in any way, they count as finished.
 - **A shared card counts only once.** No word is in a tree twice, and its score is the number of its
-  cards that aren't a cousin's. For the player's finished tree, that's also the number of lost cards on
-  the board, which the tally counts.
-- **The target comes from a real tree.** A puzzle holds no number, only a finished tree to which the
-  rules above apply, and the target is that tree's score. A saved best is also rebuilt from its words.
-- The album's trees hold each card once, and nothing else. Cards that are a slip apart are in the same
-  tree. There's a single tree just when the board is finished, and it's the one that is scored.
-- Typed text finds the built-in word that it spells, in either case, and no other. A word is accepted
+  cards that aren't a cousin's. For the player's finished tree, that's the tally's number of lost cards.
+- **The target comes from a real tree.** It's the score of a finished tree that the puzzle holds. A saved
+  best is also scored afresh from its words. The tin's stamps use listed targets, which are only tested.
+- Each card is in just one branch, and cards that are a slip apart are in the same one. There's a single
+  branch exactly when the tree is finished, and it's the tree that is scored.
+- Typed text finds the built-in word that it spells, in capitals or not, and no other. A word is accepted
   exactly when it's new and one letter from a card. A refusal changes nothing, and taking a card out
-  changes nothing else.
-- A puzzle that opens has the cousins that were asked for, in order and with no repeats, and needs at
-  least one lost card in its target's tree.
-- A move is recorded exactly when the board that it was made on is the album's latest, and the puzzle
-  hasn't gone from the album since the tab saw it there. Otherwise it changes nothing. So a move never
-  drops a card from the album unless it was on that board. Storing the album in the browser, and the
-  warning when that fails, are only tested.
-- A board that's turned into saved words comes back the same, and leaves what's saved under other keys
-  alone. The best is then the smaller of the earlier best and that board's finished tree, so it never
-  gets worse. Laying it out again gives a finished tree with the same score.
+  leaves the others.
+- A puzzle has the cousins that were asked for, in order and with no repeats, and a target of at least 1.
+
+Hints and tidying:
 - A hinted word would be accepted, and its gap is at the letter that changes. It's an everyday word or
-  one from the target's tree. A hint only says that nothing's better if the tree is finished, and that
-  cards are spare if fewer of them would join the cousins.
+  one from the target's tree.
+- Until the tree is finished, a hint gives a word or says that cards are spare. It only says that when
+  fewer of them would join the cousins.
 - Tidying adds no card, and takes out just the ones that it names. If any go, the rest are a finished
   tree.
+
+Moves and help:
+- A move is recorded exactly when its tab is up to date: it shows the puzzle's saved cards, and not those
+  of a puzzle that has gone from the album. Any other move changes nothing. So a move never drops a card
+  from its puzzle that the player couldn't see.
+- A recorded move's cards are read back the same. The best is then the smaller of the earlier best and the
+  move's finished tree, so no move makes it worse. Back to my best gives a finished tree with that score.
+- A move puts its puzzle in the album, and neither adds another nor takes one out. That it leaves the other
+  puzzles' cards, bests and marks alone is proved of recording its cards, and only tested of the whole move.
 - **A move that gives a new best marks it with all the help that the album has on those cousins.** Any
-  other move leaves the mark alone, and so does later help.
-- **Neither a move nor more help takes any help back.** Help adds just the words and the answer that it's
-  given, and the same cousins in any order share it.
+  other move on that puzzle leaves the mark alone, and so does later help.
+- **Neither a move nor more help takes any help back.** Help adds just the hint or the answer that was
+  given, and the same cousins in any order share it. That other cousins don't is only tested.
+
+Days and leaves:
 - **A move keeps the date that it's made on exactly when** it's recorded, is on that date's daily, and
   leaves it finished, on or under target, with no answer seen. It keeps no other date, and neither a
   move nor help undoes a kept day.
-- The streak is the number of kept days in a row, ending today, or yesterday if today isn't kept.
+- The streak counts kept days back from today, or from yesterday if today isn't kept, and stops at the
+  first that was missed. That it looks up the right date at each step is only tested.
 - A `?day=` is accepted exactly when it's "today" or a date from 1 January 2027 to today, and gives that
-  date.
-- **The leaves are just the album's entries that have a well-formed key, and aren't a recipe or a daily
-  up to today's.** Each comes once, in alphabetical order. A recorded move puts its puzzle in the album,
-  and no move adds another or takes one out. Which keys are well formed is only tested.
-- **Throwing a leaf away takes its entry out, and changes no other puzzle, no help and no kept day.**
+  date. Here, today is the day when the address was opened, which may be past in a tab that was left open.
+- **The leaves are just the album's puzzles that aren't a recipe or a daily up to today's.** Each comes
+  once, in alphabetical order. Telling which saved entries can be read as cousins is only tested.
+- **Throwing a leaf away takes it out of the album, and changes no other puzzle, no help and no kept day.**
 
-This is proved of the whole page:
-- **It throws nothing away until a question has been answered yes.** That the question names the same
-  leaf is only tested.
+One rule is proved of the whole page, if pages behave as Stet's experimental model of them says:
+- **Throw away does nothing until a question has been answered yes.** It's only tested that the question
+  names the same leaf, that one yes removes one leaf, and that nothing else on the page removes any.
 
 The proofs stop here:
-- They're about calls that return. They don't rule out a panic, or a search that never ends.
-- The search just proposes words. That they join the cousins is checked on every call, and no proof
-  says that it finds a tree whenever there is one.
-- None says what game.stet passes to the rules, what a view draws, or what the browser stores.
+- They don't rule out a panic, or a search that never ends.
+- The search for a target just proposes words. That they join the cousins is checked on every call, and
+  no proof says that it finds a tree whenever there is one, or the smallest.
 
 These are only tested:
 - That cousins who can be joined are accepted, and that no smaller tree of everyday words exists than
