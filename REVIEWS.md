@@ -57,3 +57,51 @@ In a scratch copy, `stet prove` still passed with all four of these slips in it.
 - "Back to my tree" empties the album. The page's claim only covers calls of `Progress.throw_away`.
 - The streak counts every second day. Its claims share `was_kept` with the code.
 - All families of one size share their help. Nothing claims that `set_key` tells families apart.
+
+## 9 January 2027, a second look, at cfae930
+I drove the built page in Chromium, where the first review hadn't, and found two small bugs. Neither loses
+a card. The code hasn't changed since that review, so its two bugs stand, and these are numbered after
+them. Cases begin as they do above.
+
+These all behaved:
+- About 7,000 random steps in two tabs, against a separate model and solver: cards, hints on untidy boards,
+  Tidy up, Undo, marks, the streak, leaves, and the links, notes and story that are drawn.
+- 102 finished trees at four window sizes. No word or × was cut off or under the zoom buttons, and no word
+  was under the stamp. Also dark mode, forced colors, and the tin at 320 pixels wide.
+- Double clicks and taps on buttons that move or vanish, a held Enter, and a word that's still being
+  composed by a keyboard's input method.
+- Clocks that go back at midnight, a change of time zone in an open tab, 29 February, and 28 September 2029.
+- Blocked storage, an album saved by the release before the daily, and families with targets up to 23
+  (under a second on a CPU slowed four times). The 68 tests that `stet test --js` can run pass.
+
+### Bugs, worst first
+**3. Just after a device wakes, "Today's recipe" in a tin that was left open gives yesterday's.**
+- Input: press Recipes at 22:00 on 1 March, and let the device sleep with the tin open. Wake it at 08:00 on
+  2 March, and press "Today's recipe" five seconds later. I stood in for the sleep by moving the page's
+  clock on without running its timers, which is what calendar.stet says that a sleep does.
+- Right: "2 March 2027" opens. README.md says that today is the date on your device.
+- Seen: "1 March 2027" opens, with no message. PEAT, NEAT and PEAL finish it on target, and keep no day, so
+  a player who doesn't read the title loses the streak. Left alone, the tin is wrong for up to a minute.
+
+**4. Undo stops after 1,000 moves.** Few players will get that far.
+- Input: on the first recipe, write MINK. Write MILE and take it out, 500 times. Press Undo until it stops.
+- Right: a clean page. README.md says that Undo goes back to when the puzzle was opened, and gives no limit.
+- Seen: Undo is disabled after 1,000 presses, with MINK still on the page.
+
+### For the owner to decide
+I saw each of these. README.md's rules allow them, but they could hurt a player.
+- **A crash can lose a day that was shown as kept.** I wrote PEAT, NEAT and PEAL on today's recipe, six
+  seconds apart, and killed the browser 30 seconds after "Streak: 1 day". It reopened with only PEAT, no
+  best, a streak of 0 and no message. After 70 seconds, all was kept. `stet doc PAGES.saving` warns of this,
+  and has a remedy. README.md's limits don't name it.
+- **Hint and Tidy up can send a player round in a circle.** On Holiday Stuffing, write CAGE, CARE, CANE,
+  LANE, LAND and LINE, which is 3 over the target. The hint is WANE. Write it, and the page says "You don't
+  need WANE", and offers Tidy up. That takes WANE out, and the next hint is WANE again. The way on is to
+  ignore the page's advice, and ask for another hint.
+- **A new release cuts off the tabs that are open.** Once this build had saved, a tab of the older one
+  warned that its next card wasn't saved, and lost it at the reload. The streak and the marks were safe.
+  README.md says that such a tab drops them, but I only saw that when its clock was behind the other's.
+- **On a phone, Undo moves out from under the finger.** Undoing a finished tree on The Famous Preserve, I
+  had to find the button again after four of nine presses, as the album above it changed height.
+- **A pinch doesn't zoom if a finger lands on a ×.**
+- **Some kitchen words are missing,** such as ACAI, BOBA, RAGU and YUZU. README.md allows for that.
