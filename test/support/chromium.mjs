@@ -42,10 +42,12 @@ export class Browser {
     return browser
   }
 
-  // Kills every process of the browser at once, and starts it again on this address.
-  async crash(address) {
+  // Kills every process of the browser at once, and starts it again on this address. How much of the last
+  // minute's local storage had reached the disk is a matter of timing. At worst, none had.
+  async crash(address, { is_worst = false } = {}) {
     this.#kill()
     await once(this.#process, "close")
+    if (is_worst) rmSync(join(this.#profile, "Default/Local Storage"), { recursive: true, force: true })
     await this.#start(address)
   }
 
