@@ -9,6 +9,7 @@ It's written in Stet, whose pages are experimental. It has only been tried in Ch
     stet run --watch    # serves it at http://127.0.0.1:8080, and needs Node 22.15 or later
     stet prove          # proves the claims
     stet test           # runs the tests, a few of them in Chromium
+    stet test --scripts # also runs test/, which kills a real Chromium
     stet release        # writes the site to site/dist
 
 ## How to play
@@ -26,6 +27,9 @@ It's written in Stet, whose pages are experimental. It has only been tried in Ch
   puzzle's full address. If the browser refuses, the page shows the text instead.
 - Your cards and your best tree for each puzzle are kept in the browser, and shared by its tabs. A tab
   that has missed another's moves refuses your next one, and shows you the newer cards.
+- Whatever has shown for five seconds with no warning outlasts a crash, and comes back a moment after the
+  page opens. Anything that you do in that moment is added to it, except a move on a puzzle whose newer
+  cards come back. If a move or help has waited two seconds for that, the page warns that it isn't saved.
 - If a save fails, a warning stays under the field, on every puzzle, until a save succeeds. Each move
   tries again, and saves the earlier ones too.
 - A damaged save opens as an empty album, and the page says so until a move or some help is saved. If
@@ -85,6 +89,12 @@ size. The only rare words that a hint gives are those in the target's tree.
   date, edits or clears what's saved, or looks at the answer in another browser can fool them.
 - Help that was taken before this version wasn't recorded, so it doesn't count. A tab that's still
   running the older version drops the help, the marks and the streak when it saves.
+- A crash can lose the last five seconds. Outlasting one relies on a second copy, in the browser's
+  IndexedDB. If the browser refuses just that copy, there's no warning, and a crash can lose a minute.
+- Just after a crash, making a move and leaving within two seconds, before the album has come back, saves
+  that move in place of what the crash took.
+- An album from an earlier release is copied when this one first opens. Going back to that release shows
+  it as it was then.
 - The list of dailies has 1,001 days. On 28 September 2029 it starts again, with each day's cousins in
   another order. That gives a clean page, but earlier help on them counts, and so an answer that was
   seen then means that the day can't be kept.
@@ -184,6 +194,8 @@ These are only tested:
 - That the page says so whenever its cards failed to save. Random sessions fill and free the storage
   while another tab plays, and compare the page with what's stored after every step.
 - That a damaged save is reported.
+- That the album outlasts a crash. Scripts kill Chromium five seconds after a step, and compare it with one
+  that wasn't killed. They also play while the album is still coming back.
 - That each daily has five everyday cousins, an everyday tree and its weekday's target, and that none
   repeats in 1,000 days. Every line of the list is solved, and a checksum keeps it from changing. The
   tin's stamps use listed targets, which are compared with the real trees'.
@@ -207,6 +219,7 @@ With 200 finished leaves as well, the tin opens in about 0.1 s, or 0.35 s.
 | rules/ | Words, trees, the player's board, the search, hints, recipes, dailies, help, the streak and the leaves. It has no vars or views |
 | album/ | The layout and the SVG: pen strokes, cards, portraits and stains |
 | game.stet | The state, and what the player can do to it |
+| saving.stet | The saved album, and what happens to it after a crash or a failed save |
 | calendar.stet | Today's date, and the day that the address asks for |
 | desk, tree_page, frame, verdict, sharing, tin | The views, each with its styles |
 

@@ -3,6 +3,7 @@ import ./calendar
 import ./desk { CardForm, RecipeNote, Tally, Tools }
 import ./game
 import ./rules/progress { Progress }
+import ./saving
 import ./sharing { BrowserCopier, Copier, Sharing }
 import ./tin { Tin }
 import ./tree_page { TreePage }
@@ -47,7 +48,7 @@ view Page() {
           "There’s no recipe for that day, so here is today’s."
         </p>
       }
-      if game.is_album_lost {
+      if saving.is_album_lost {
         <p class="alert warning" role="alert">
           "Your saved album couldn’t be read, so this one starts empty."
         </p>

@@ -64,9 +64,9 @@ test "whatever is on show, a blank field only takes the cursor when it's submitt
   tab.type("Write a lost card", "cat")
   tab.click(each("Paste it in", "Hint", "Undo", "Show the target’s tree"))
   tab.type("Write a lost card", each("", "    ", "\u{3000}"))
-  (shown, saved) = (tab.screen(), tab.stored(:local, "recipe-card"))
+  (shown, saved) = (tab.screen(), tab.stored(:unsent, "recipe-card"))
   tab.click("Paste it in")
-  expect tab.screen() == shown and tab.stored(:local, "recipe-card") == saved
+  expect tab.screen() == shown and tab.stored(:unsent, "recipe-card") == saved
   expect tab.is_focused("Write a lost card")
 }
 

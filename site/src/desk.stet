@@ -2,6 +2,7 @@
 import icons { Icon }
 import ./game
 import ./rules/recipes { number_of }
+import ./saving
 import ./verdict { Streak }
 import ./wording
 
@@ -53,7 +54,7 @@ pub view CardForm(edit typed: Text) {
       }
     </p>
     // On a phone, the form is the one part of the page that stays in view.
-    if game.is_unsaved { <p class="alert danger" role="alert">{wording.unsaved}</p> }
+    if saving.is_unsaved { <p class="alert danger" role="alert">{wording.unsaved}</p> }
   </form>
 }
 

@@ -1,7 +1,5 @@
 // The game in progress, and everything that the player can do to it.
-import json
 import router
-import storage
 import extra/undo
 import widgets/dialog
 import ./calendar
@@ -11,12 +9,13 @@ import ./rules/daily
 import ./rules/family { Family }
 import ./rules/help { Help }
 import ./rules/leaves { leaves_in }
-import ./rules/progress { Progress, Seen }
+import ./rules/progress { Seen }
 import ./rules/puzzle { Puzzle, read_cousins }
 import ./rules/recipes { recipe_for, recipes }
 import ./rules/streak { streak_on }
 import ./rules/tree { Tree }
 import ./rules/words { Word }
+import ./saving
 import ./wording
 
 pub data Notice { text: Text = "", is_mistake: Bool = false }
@@ -40,21 +39,6 @@ var history = undo.History<Board>.new()
 // The board that the history, the notice and the hint are about.
 var known: Seen? = none
 
-const album_key = "recipe-card"
-live saved = storage.slot(album_key, Progress {}, shows_notice: false)
-
-// True if the save was damaged when the page opened, until a move or help is saved in its place.
-pub var is_album_lost = @saved.is_unreadable
-
-task await_new_album {
-  await until not @saved.is_unreadable
-  @is_album_lost = false
-}
-
-// Every puzzle is in the one slot, so a save that succeeds brings them all up to date. If the save
-// is damaged while the page is open, the slot keeps its cards, but they're no longer stored.
-pub live is_unsaved = @saved.has_failed or (@saved.is_unreadable and not @is_album_lost)
-
 pub live recipe = @daily_recipe else recipe_for(@puzzle.key())
 
 pub live link: Href = if calendar.day is some(date) {
@@ -63,11 +47,11 @@ pub live link: Href = if calendar.day is some(date) {
   link_to(@puzzle.key())
 }
 
-pub live board = @saved.value.attempt(@puzzle.key()).board(@puzzle.cousins())
+pub live board = saving.album.attempt(@puzzle.key()).board(@puzzle.cousins())
 live seen = Seen { board: @board, is_played: has_played(@puzzle.key()) }
 pub live best = best_for(@puzzle.key())
 pub live mark = mark_for(@puzzle.key())
-pub live streak = streak_on(calendar.today, @saved.value.kept_days)
+pub live streak = streak_on(calendar.today, saving.album.kept_days)
 pub live is_daily = calendar.day is not none or @puzzle.key() == daily.key_for(calendar.today)
 pub live can_undo = @history.can_undo()
 pub live trees = @board.trees()
@@ -96,17 +80,17 @@ task follow_board {
 
 pub fn link_to(key: Str) -> Href { "?cousins={key}" }
 
-pub fn has_played(key: Str) -> Bool { @saved.value.attempts.has(key) }
+pub fn has_played(key: Str) -> Bool { saving.album.attempts.has(key) }
 
-pub fn leaves() -> List<Text> { leaves_in(@saved.value, calendar.today) }
+pub fn leaves() -> List<Text> { leaves_in(saving.album, calendar.today) }
 
 pub fn best_for(key: Str) -> Family? {
   cousins = read_cousins(key) catch _ { panic("{key} is a puzzle's key") }
   if cousins.is_empty() { panic("a puzzle has cousins") }
-  @saved.value.attempt(key).best_family(cousins)
+  saving.album.attempt(key).best_family(cousins)
 }
 
-pub fn mark_for(key: Str) -> Help? { @saved.value.attempt(key).mark }
+pub fn mark_for(key: Str) -> Help? { saving.album.attempt(key).mark }
 
 // The word that's being typed, if it could become a card.
 pub fn candidate(typed: Str) -> Word? {
@@ -137,7 +121,7 @@ pub fn give_hint() {
   catch_up()
   hint = hint_for(@puzzle, @board)
   if hint is :write(clue) {
-    take_help(@board.cousins, Help { hinted: Set.of([clue.answer.text]) })
+    saving.make(:help(@board.cousins, Help { hinted: Set.of([clue.answer.text]) }))
   }
 
   tell(Notice { text: wording.hinted(hint, @last_hint == hint) })
@@ -147,9 +131,9 @@ pub fn give_hint() {
 pub action show_answer(shown: Family) {
   skip if running
 
-  @saved.read_again()
+  saving.read_again()
   calendar.look_at_clock()
-  if @saved.value.is_day_at_stake(shown.cousins, calendar.today) {
+  if saving.album.is_day_at_stake(shown.cousins, calendar.today) {
     question = "This gives up today’s streak. Look anyway?"
     if not await dialog.confirm(
       question,
@@ -162,7 +146,7 @@ pub action show_answer(shown: Family) {
   }
 
   catch_up()
-  take_help(shown.cousins, Help { has_seen_answer: true })
+  saving.make(:help(shown.cousins, Help { has_seen_answer: true }))
   @answer = shown
 }
 
@@ -193,7 +177,7 @@ pub fn throw_away(leaf: Text) -> ignorable Bool {
     return false
   }
 
-  @saved.change(it => it.throw_away(leaf))
+  await saving.throw_away(leaf)
   true
 }
 
@@ -205,10 +189,9 @@ fn play(next: Board, report: Str) -> ignorable Bool {
 
 // A tab that the browser had frozen may have missed another's moves, and only finds out here.
 fn save(next: Board, report: Str) -> ignorable Bool {
-  if @saved.has_failed { take_stored_help() }
+  saving.take_stored_help(@board.cousins)
   calendar.look_at_clock()
-  (played, before, today) = (copy @puzzle, copy @seen, calendar.today)
-  if not @saved.change(it => it.play(played, before, next, today)) {
+  if not saving.make(:move(@puzzle, @seen, next, calendar.today)) {
     forget_moves()
     return refuse("Another tab has changed these cards. Have a look, and try again.")
   }
@@ -218,19 +201,9 @@ fn save(next: Board, report: Str) -> ignorable Bool {
   true
 }
 
-fn take_help(take cousins: List<Word>, take help: Help) {
-  @saved.change(it => it.take_help(cousins, help))
-}
-
-// A slot with unsaved changes stops following the other tabs, but their help still counts here.
-fn take_stored_help() {
-  stored = json.try_decode<Progress>(Storage.get(:local, album_key) else return) else return
-  take_help(@board.cousins, stored.help_on(@board.cousins))
-}
-
 // Saving help brings in any moves that this tab has missed, which would clear it off the page.
 fn catch_up() {
-  @saved.read_again()
+  saving.read_again()
   if @known != @seen { forget_moves() }
 }
 

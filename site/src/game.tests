@@ -76,11 +76,11 @@ test "a tab that missed another's moves catches up, and doesn't write over them"
   tab = open_tab("/")
   write(tab, "mink")
   theirs = `{"attempts":{"MALT-SALT-MILK-MINT-SILT":{"lost":["MINK","PINK","PUNK"],"best":[]}}}`
-  tab.store(:local, "recipe-card", theirs, is_heard: false)
+  tab.store(:unsent, "recipe-card", theirs, is_heard: false)
   move = each("Paste it in", "Remove MINK", "Undo", "Start over")
   tab.type("Write a lost card", "hint")
   tab.press_in(move, "enter")
-  expect tab.stored(:local, "recipe-card") == theirs
+  expect tab.stored(:unsent, "recipe-card") == theirs
   expect notice(tab) == "Another tab has changed these cards. Have a look, and try again."
   expect tally(tab) == "3 2 2" and tab.is_disabled("Undo")
   tab.click("Paste it in")
@@ -90,7 +90,7 @@ test "a tab that missed another's moves catches up, and doesn't write over them"
 test "the game goes on when storage is damaged or full" {
   tab = open_tab("/")
   if each(true, false) {
-    tab.store(:local, "recipe-card", "[not json")
+    tab.store(:unsent, "recipe-card", "[not json")
   } else {
     tab.set_storage_full(true)
   }

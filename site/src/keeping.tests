@@ -111,7 +111,7 @@ test "an answer that was seen the day before, in another order, loses the day" {
 test "a move that's refused because another tab has played keeps nothing" {
   tab = open_tab("/?day=today")
   write(tab, "peat neat")
-  tab.store(:local, "recipe-card", `{"attempts":{}}`, is_heard: false)
+  tab.store(:unsent, "recipe-card", `{"attempts":{}}`, is_heard: false)
   write(tab, "peal")
   expect stamp(tab) == "" and streak(tab) == "Streak: 0 days"
 }
@@ -119,11 +119,11 @@ test "a move that's refused because another tab has played keeps nothing" {
 test "declining to look changes nothing, and once the day is kept there's no question" {
   tab = open_tab("/?day=today")
   write(tab, "peat")
-  (shown, saved) = (tab.screen(), tab.stored(:local, "recipe-card"))
+  (shown, saved) = (tab.screen(), tab.stored(:unsent, "recipe-card"))
   tab.click(show_tree)
   expect tab.is_visible(question) and not is_answer_shown(tab)
   if each(true, false) { tab.click("Keep trying") } else { tab.press("escape") }
-  expect tab.screen() == shown and tab.stored(:local, "recipe-card") == saved
+  expect tab.screen() == shown and tab.stored(:unsent, "recipe-card") == saved
   write(tab, "neat peal")
   expect marked_best(tab) == "3 unaided" and streak(tab) == "Streak: 1 day"
   tab.click(show_tree)

@@ -96,11 +96,12 @@ test "a leaf goes only after a yes, and the same cousins in another order keep t
   play(tab, "BOOT-BEAN-BEET", "beat boat")
   tab.visit("/")
   tab.click("Recipes")
-  (shown, saved) = (tab.screen(), tab.stored(:local, "recipe-card"))
+  (shown, saved) = (tab.screen(), tab.stored(:unsent, "recipe-card"))
   tab.click("Throw away BOOT BEAN BEET")
-  expect tab.is_visible("Throw away BOOT BEAN BEET?") and tab.stored(:local, "recipe-card") == saved
+  expect tab.is_visible("Throw away BOOT BEAN BEET?")
+    and tab.stored(:unsent, "recipe-card") == saved
   if each(true, false) { tab.click("Keep it") } else { tab.press("escape") }
-  expect tab.screen() == shown and tab.stored(:local, "recipe-card") == saved
+  expect tab.screen() == shown and tab.stored(:unsent, "recipe-card") == saved
   tab.click("Throw away BOOT BEAN BEET")
   tab.click("Throw it away")
   expect tab.is_visible("The recipe tin") and not tab.is_visible(heading)
@@ -149,10 +150,10 @@ test "a tab that missed the throwing away can't bring the cards back" {
   write(tab, "word worm")
   tab.click(each("Undo", "Start over"))
   theirs = `{"attempts":{}}`
-  tab.store(:local, "recipe-card", theirs, is_heard: false)
+  tab.store(:unsent, "recipe-card", theirs, is_heard: false)
   tab.type("Write a lost card", "bold")
   tab.click(each("Undo", "Back to my best", "Paste it in"))
-  expect tab.stored(:local, "recipe-card") == theirs
+  expect tab.stored(:unsent, "recipe-card") == theirs
   expect notice(tab) == "Another tab has changed these cards. Have a look, and try again."
   expect tab.is_disabled("Undo") and has_cards(tab, "COLD-CORD-WARM") and best(tab) == "–"
   tab.click("Paste it in")
@@ -163,7 +164,7 @@ test "a tab that finds out by asking for a hint shows the hint, with nothing to 
   tab = open_tab("/?cousins=COLD-CORD-WARM")
   write(tab, "word")
   tab.click("Start over")
-  tab.store(:local, "recipe-card", `{"attempts":{}}`, is_heard: false)
+  tab.store(:unsent, "recipe-card", `{"attempts":{}}`, is_heard: false)
   tab.click("Hint")
   expect tab.is_disabled("Undo") and notice(tab).starts_with("Look again")
 }
@@ -183,7 +184,7 @@ test "a tab that missed another's moves doesn't write over them as it throws a l
   tab = open_tab("/?cousins=COLD-CORD-WARM")
   write(tab, "word")
   theirs = `{"attempts":{"COLD-CORD-WARM":{"lost":["WORD"]},"FISH-CAKE-SOUP":{"lost":["DISH"]}}}`
-  tab.store(:local, "recipe-card", theirs, is_heard: false)
+  tab.store(:unsent, "recipe-card", theirs, is_heard: false)
   throw_away(tab, "COLD CORD WARM")
   tab.visit("/?cousins=FISH-CAKE-SOUP")
   tab.click("Recipes")
@@ -236,8 +237,9 @@ test "a yes holds for the leaf that was asked about, whatever has changed since"
 // Opens the tin on an album in which each of these puzzles has been begun.
 fn tin_with(tab: BrowserTab, keys: [Text]) {
   album = Progress { attempts: Map.of(keys, key => (key, Attempt {})) }
-  tab.store(:local, "recipe-card", json.encode(album))
   tab.visit("/")
+  tab.store(:unsent, "recipe-card", json.encode(album))
+  tab.reload()
   tab.click("Recipes")
 }
 

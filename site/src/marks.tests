@@ -88,7 +88,7 @@ test "help in another tab leaves this one's Undo and hint alone" {
 fn miss(tab: BrowserTab, play: fn(BrowserTab)) {
   other = open_tab("/", browser: "other")
   play(other)
-  tab.store(:local, "recipe-card", other.stored(:local, "recipe-card"), is_heard: false)
+  tab.store(:unsent, "recipe-card", other.stored(:unsent, "recipe-card"), is_heard: false)
 }
 
 test "help counts even in a tab that was frozen while it was taken" {

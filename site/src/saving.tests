@@ -1,7 +1,7 @@
 // What the page says when the browser's storage lets it down.
 import json
 import random
-import test_tabs { BrowserTab, css, open_blank_tab, open_tab }
+import test_tabs { BrowserTab, TabStorageArea, css, open_tab }
 import ./playing { best, marked_best, tally, write }
 import ./rules/progress { Progress }
 import ./rules/recipes { recipes }
@@ -11,11 +11,11 @@ with test_tabs
 const unsaved = "Your latest cards aren’t saved, and will be lost when you leave."
 const unreadable = "Your saved album couldn’t be read, so this one starts empty."
 
-fn saved_text(tab: BrowserTab) -> Text? { tab.stored(:local, "recipe-card") }
+fn saved_text(tab: BrowserTab) -> Text? { tab.stored(:unsent, "recipe-card") }
 
 fn cut_save_short(tab: BrowserTab, by: Int) {
   text = saved_text(tab) else panic("a move has been saved")
-  tab.store(:local, "recipe-card", text[..text.size - by])
+  tab.store(:unsent, "recipe-card", text[..text.size - by])
 }
 
 fn choose_recipe(tab: BrowserTab, number: Int) {
@@ -79,8 +79,8 @@ test "however a save is damaged, the message outlasts everything but a save that
     whole.replace(`["MINK"]`, "7"),
     each("null", "[]", `{"attempts":[]}`),
   )
-  tab = open_blank_tab()
-  tab.store(:local, "recipe-card", damaged)
+  tab = open_tab("/")
+  tab.store(each(TabStorageArea.unsent, :local), "recipe-card", damaged)
   tab.visit("/")
   expect tally(tab) == "0 2 3" and tab.is_visible(unreadable) and not tab.is_visible(unsaved)
   write(tab, "zzzz")
@@ -96,8 +96,8 @@ test "however a save is damaged, the message outlasts everything but a save that
 }
 
 test "if the save is damaged while the page is open, its cards are unsaved until the next move" {
-  tab = open_blank_tab()
-  tab.store(:local, "recipe-card", each(none, some("[not json")))
+  tab = open_tab("/")
+  tab.store(:unsent, "recipe-card", each(none, some("[not json")))
   tab.visit("/")
   write(tab, "mink")
   cut_save_short(tab, 3)
@@ -109,8 +109,8 @@ test "if the save is damaged while the page is open, its cards are unsaved until
 }
 
 test "help takes a damaged save's place, as a move does" {
-  tab = open_blank_tab()
-  tab.store(:local, "recipe-card", "[not json")
+  tab = open_tab("/")
+  tab.store(:unsent, "recipe-card", "[not json")
   tab.visit("/")
   tab.click("Hint")
   expect not tab.is_visible(unreadable) and not tab.is_visible(unsaved)

@@ -8,6 +8,7 @@ import ./rules/daily
 import ./rules/recipes { recipes, targets }
 import ./rules/puzzle { Puzzle, standing_of }
 import ./rules/surprise { surprise }
+import ./saving
 import ./verdict { Stamp, Streak }
 import ./wording
 
@@ -37,7 +38,7 @@ pub view Tin(on.close) {
     <OwnFamily on.open={on.close()}/>
     <LooseLeaves on.open={on.close()}/>
     // The tin covers the warning that's under the field.
-    if game.is_unsaved { <p class="alert danger" role="alert">{wording.unsaved}</p> }
+    if saving.is_unsaved { <p class="alert danger" role="alert">{wording.unsaved}</p> }
   </dialog.Dialog>
 }
 

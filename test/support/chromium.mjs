@@ -24,6 +24,23 @@ const set_clock = `{
   Date.now = () => real() + ${Date.UTC(2027, 2, 1, 9) - Date.now()}
 }`
 
+// With "&slow" in its address, the page's database is busy until `is_busy` is set to false.
+const slow_disk = `if (location.search.includes("&slow")) {
+  const open = indexedDB.open
+  window.is_busy = true
+  indexedDB.open = (name, version) => {
+    indexedDB.open = open
+    indexedDB.open(name).onsuccess = ({ target: { result: database } }) => {
+      const stores = database.objectStoreNames
+      const store = database.transaction(stores, "readwrite").objectStore(stores[0])
+      const spin = () => is_busy ? store.count().onsuccess = spin : database.close()
+      spin()
+    }
+
+    return indexedDB.open(name, version)
+  }
+}`
+
 // One tab, in a browser whose profile outlasts its crashes.
 export class Browser {
   #profile = mkdtempSync(join(tmpdir(), "recipe-card-"))
@@ -100,7 +117,7 @@ export class Browser {
     const { targetId } = await this.#send("Target.createTarget", { url: "about:blank" })
     this.#session = (await this.#send("Target.attachToTarget", { targetId, flatten: true })).sessionId
     await this.#send("Page.enable")
-    await this.#send("Page.addScriptToEvaluateOnNewDocument", { source: set_clock })
+    await this.#send("Page.addScriptToEvaluateOnNewDocument", { source: set_clock + slow_disk })
     await this.visit(address)
   }
 

@@ -1,0 +1,115 @@
+// The album, and how the browser keeps it. It's in the area `:unsent`, which outlasts a crash.
+import json
+import storage
+import time { Date }
+import ./rules/board { Board }
+import ./rules/help { Help }
+import ./rules/progress { Progress, Seen }
+import ./rules/puzzle { Puzzle }
+import ./rules/words { Word }
+
+pub type Change = move(Puzzle, Seen, Board, Date) | help(List<Word>, Help)
+
+const album_key = "recipe-card"
+
+// Earlier releases kept the album in `:local`. It's read from there until it has been moved.
+var unmoved_text = if Storage.get(:unsent, album_key) is none {
+  Storage.get(:local, album_key)
+} else {
+  none
+}
+
+live unmoved = json.try_decode<Progress>(@unmoved_text else "")
+
+live slot = storage.slot(album_key, @unmoved else Progress {}, area: :unsent, shows_notice: false)
+
+// What a crash has taken is put back a moment after the page opens. A save before then would take
+// its place, so changes are shown at once, but wait to be saved.
+var is_recovering = true
+var waiting: List<Change> = []
+var is_overdue = false
+
+pub live album = with_changes(@slot.value, @waiting)
+
+// True if the save was damaged when the page opened, until a move or help is saved in its place.
+pub var is_album_lost = @slot.is_unreadable or (@unmoved_text is not none and @unmoved is none)
+
+// Every puzzle is in the one slot, so a save that succeeds brings them all up to date. If the save
+// is damaged while the page is open, the slot keeps its cards, but they're no longer stored.
+pub live is_unsaved =
+  @slot.has_failed or (@slot.is_unreadable and not @is_album_lost) or @is_overdue
+
+task recover {
+  // The browser only answers for a file once it has put the texts back.
+  _ = await Storage.get_file(album_key)
+  if Storage.get(:local, album_key) is some(text) {
+    _ = Storage.set_if_unchanged(:unsent, album_key, none, text)
+  }
+
+  stop_waiting()
+}
+
+task warn_if_overdue {
+  run while not @waiting.is_empty()
+
+  await sleep(2s)
+  @is_overdue = true
+}
+
+// A change is only given up if the player has been warned.
+task save_on_leaving {
+  run while not @waiting.is_empty() and not @is_overdue
+
+  await Window.wait_for(["pagehide"])
+  stop_waiting()
+}
+
+task await_new_album {
+  await until @slot.found is not none and not @slot.is_unreadable and not @slot.has_failed
+  @is_album_lost = false
+}
+
+// Returns false if it's a move on cards that another tab has changed.
+pub fn make(take change: Change) -> ignorable Bool {
+  if not @is_recovering { return @slot.change(it => apply(change, edit it)) }
+  var trial = copy @album
+  if not apply(change, edit trial) { return false }
+  @waiting.push(change)
+  true
+}
+
+pub fn throw_away(key: Text) {
+  await until not @is_recovering
+  @slot.change(it => it.throw_away(key))
+}
+
+// Takes in what other tabs have saved, in case this one was frozen and missed it.
+pub fn read_again() { @slot.read_again() }
+
+// A tab with unsaved changes stops following the others, but their help still counts in it.
+pub fn take_stored_help(cousins: [Word]) {
+  if not @slot.has_failed { return }
+  stored = json.try_decode<Progress>(Storage.get(:unsent, album_key) else return) else return
+  make(:help(cousins, stored.help_on(cousins)))
+}
+
+fn stop_waiting() {
+  @is_recovering = false
+  @is_overdue = false
+  for change in replace(edit @waiting, []) { make(change) }
+}
+
+fn with_changes(take album: Progress, changes: [Change]) -> Progress {
+  for change in changes { _ = apply(change, edit album) }
+  album
+}
+
+fn apply(change: Change, edit album: Progress) -> Bool {
+  match change {
+    :move(puzzle, seen, board, today) => album.play(puzzle, seen, board, today)
+    :help(cousins, help) => {
+      album.take_help(cousins, help)
+      true
+    }
+  }
+}
