@@ -1,5 +1,5 @@
 import test_tabs { BrowserTab, css, open_tab }
-import ./playing { best, has_links, tally, write }
+import ./playing { best, follow_hints, has_links, marked_best, tally, write }
 
 with test_tabs
 
@@ -66,4 +66,33 @@ test "a rarer tree is offered between meeting the target and beating it" {
   write(tab, "milt")
   tab.click("Tidy up")
   expect best(tab) == "1" and not tab.is_visible("Show me")
+}
+
+const stuffing = "/?cousins=SAGE-HARE-SAND-WINE"
+const long_way = "cage care cane lane land line"
+
+test "a hinted word isn't called spare, and the hints and Tidy up lead to the target" {
+  tab = open_tab(stuffing)
+  write(tab, long_way)
+  follow_hints(tab, 1)
+  for _ in 0..2 {
+    expect tab.count(css("[data-word=WANE]")) == 1 and not verdict(tab).contains("WANE")
+    tab.reload()
+  }
+
+  for _ in 0..2 {
+    if tab.is_visible("Tidy up") { tab.click("Tidy up") }
+    follow_hints(tab, 1)
+  }
+
+  tab.click("Tidy up")
+  expect tally(tab) == "3 3 1" and marked_best(tab) == "3 with 3 hints"
+}
+
+test "the same word is spare if no hint gave it" {
+  tab = open_tab(stuffing)
+  write(tab, "{long_way} wane")
+  expect verdict(tab) == "The cousins are all joined. You don’t need WANE. / All joined"
+  tab.click("Tidy up")
+  expect tally(tab) == "6 3 1" and marked_best(tab) == "6 unaided"
 }
