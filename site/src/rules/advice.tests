@@ -148,3 +148,58 @@ test "tidying leaves as few cards as could join the cousins, or all if they're a
     none => expect tidied(board) == board
   }
 }
+
+data Player { puzzle: Puzzle, board: Board, hinted: Set<Text> = Set() }
+
+// Has joined the cousins without some of the target's words, which is usually the long way round.
+fn Player.new(seed: Int, edit rng: random.Rng) -> Player {
+  puzzle = if seed % 5 == 0 { rare_puzzle(edit rng) } else { surprise(seed) }
+  pool = words.all().filter(it => not puzzle.solution.tree.has(it) and rng.below(2) == 0)
+  var board =
+    smallest_family(puzzle.cousins(), pool).map(it => Board.of(it)) else Board(puzzle.cousins())
+  meddle(edit board, words.all(), rng.below(6), edit rng)
+  Player { puzzle, board }
+}
+
+// Presses Tidy up for as long as it's offered, and returns the cards that went.
+fn Player.tidy(edit self) -> List<Word> {
+  spare = spare_cards(@board)
+  if spare.is_empty() { return [] }
+  @board = tidied(@board)
+  spare + @tidy()
+}
+
+fn Player.write_hint(edit self) -> Word? {
+  :write(next) = hint_for(@puzzle, @board) else return none
+  @hinted.add(next.answer.text)
+  @board.add(next.answer)
+  next.answer
+}
+
+test "from any cards, writing each hint and tidying whenever it's offered meets the target" {
+  seed = each(0..40)
+  var rng = random.new(seed), player = Player(seed, edit rng)
+  _ = player.tidy()
+  var written = copy player.board.lost
+  while player.write_hint() is some(word) {
+    expect not written.has(word)
+    written.push(word)
+    _ = player.tidy()
+  }
+
+  expect player.board.family() is some(family) and family.score() <= player.puzzle.target()
+}
+
+test "whatever else is written, a hinted word that's tidied away isn't hinted again" {
+  seed = each(0..40)
+  var rng = random.new(seed), player = Player(seed, edit rng)
+  given = player.write_hint() else return
+
+  // The player tries cards from a tree that does without the hint.
+  others = words.everyday().filter(it => it != given)
+  rival = smallest_family(player.puzzle.cousins(), others) else return
+  tried = rival.lost_cards().filter(_ => rng.below(3) > 0)
+  player.board = Board(player.board.cousins, lost: player.board.lost + tried)
+  _ = player.tidy()
+  while player.write_hint() is some(word) { expect word != given }
+}
