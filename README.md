@@ -58,6 +58,9 @@ size. The only rare words that a hint gives are those in the target's tree.
   the target’s tree** and **Show me** count as seeing the answer. Tidy up isn't help.
 - Help belongs to the set of cousins, in any order, and nothing takes it back. It's saved as a move is,
   with the same warning if that fails. Help alone doesn't make a recipe Begun.
+- While the hints still need a word that they gave, the cards of the tree that they lead to aren't spare.
+  Once the cousins are joined, the page says that a smaller tree is under way. Other cards are spare as
+  usual, unless the hints' cards would be cut off without them. The × takes out any card.
 - A best is marked with the help that was taken before its score was first reached: "unaided", "with 2
   hints", or "after seeing the answer", which outranks hints. Only a smaller tree gets a new mark. A
   best that was saved before there were marks has none.
@@ -138,6 +141,8 @@ Hints and tidying:
   fewer of them would join the cousins.
 - Tidying adds no card, and takes out just the ones that it names. If any go, the rest are a finished
   tree.
+- **Tidying takes out no card of the tree that's under way.** That's the hints' own tree, whenever it has a
+  hinted card from the page, and is smaller than the tree that the search finds among the player's cards.
 
 Moves and help:
 - A move is recorded exactly when its tab is up to date: it shows the puzzle's saved cards, and not those
@@ -182,7 +187,9 @@ These are only tested:
   with the same two models, which count rare words too.
 - That the hints lead to the target and keep as many of the player's cards as they can. They're tried on
   the recipes, on dealt puzzles, and on puzzles whose target needs rare words.
-- That tidying takes out as many cards as it can.
+- That writing each hinted word, and tidying whenever it's offered, ends on or under the target, with no
+  word hinted again. It's tried from random trees that were finished the long way.
+- That tidying takes out as many cards as it can, when no tree is under way.
 - That the word lists are read correctly, and which words count as everyday.
 - That the page shows what the rules worked out: the cards, the links, the notes on them, the tally,
   the stamps, and a target that matches the tree that it shows. Random sessions on the first recipe are

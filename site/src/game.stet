@@ -3,7 +3,7 @@ import router
 import extra/undo
 import widgets/dialog
 import ./calendar
-import ./rules/advice { Hint, hint_for, spare_cards, tidied }
+import ./rules/advice { Hint, hint_for, spare_cards, tidied, tree_under_way }
 import ./rules/board { Board }
 import ./rules/daily
 import ./rules/family { Family }
@@ -56,7 +56,9 @@ pub live is_daily = calendar.day is not none or @puzzle.key() == daily.key_for(c
 pub live can_undo = @history.can_undo()
 pub live trees = @board.trees()
 pub live family = @board.family()
-pub live spare = spare_cards(@board)
+live hinted = saving.album.help_on(@puzzle.cousins()).hinted
+pub live under_way = tree_under_way(@puzzle, @board, @hinted)
+pub live spare = spare_cards(@board, @under_way)
 pub live shown_trees: List<Tree> = if @answer is some(shown) { [shown.tree] } else { @trees }
 
 // Rare words are only mentioned to a player who has met the target, and could still do better.
@@ -113,7 +115,7 @@ pub fn remove_card(word: Word) {
 }
 
 pub fn tidy_up() {
-  play(tidied(@board), "Tidied away: {wording.listed(@spare)}.")
+  play(tidied(@board, @under_way), "Tidied away: {wording.listed(@spare)}.")
 }
 
 // A hint leaves a letter to guess, until it's asked for a second time.

@@ -69,6 +69,7 @@ test "a rarer tree is offered between meeting the target and beating it" {
 }
 
 const stuffing = "/?cousins=SAGE-HARE-SAND-WINE"
+const under_way = "A smaller tree is under way. Another hint goes on with it."
 const long_way = "cage care cane lane land line"
 
 test "a hinted word isn't called spare, and the hints and Tidy up lead to the target" {
@@ -76,7 +77,7 @@ test "a hinted word isn't called spare, and the hints and Tidy up lead to the ta
   write(tab, long_way)
   follow_hints(tab, 1)
   for _ in 0..2 {
-    expect tab.count(css("[data-word=WANE]")) == 1 and not verdict(tab).contains("WANE")
+    expect tab.count(css("[data-word=WANE]")) == 1 and verdict(tab) == "{under_way} / All joined"
     tab.reload()
   }
 
@@ -87,6 +88,7 @@ test "a hinted word isn't called spare, and the hints and Tidy up lead to the ta
 
   tab.click("Tidy up")
   expect tally(tab) == "3 3 1" and marked_best(tab) == "3 with 3 hints"
+  expect not verdict(tab).contains(under_way)
 }
 
 test "the same word is spare if no hint gave it" {
@@ -95,4 +97,24 @@ test "the same word is spare if no hint gave it" {
   expect verdict(tab) == "The cousins are all joined. You don’t need WANE. / All joined"
   tab.click("Tidy up")
   expect tally(tab) == "6 3 1" and marked_best(tab) == "6 unaided"
+}
+
+test "while a smaller tree is under way, other cards are spare, and the × takes out any" {
+  tab = open_tab(stuffing)
+  write(tab, long_way)
+  follow_hints(tab, 1)
+  write(tab, "pine")
+  expect verdict(tab) == "The cousins are all joined. You don’t need PINE. {under_way} / All joined"
+  tab.click("Tidy up")
+  expect tally(tab) == "7 3 1" and tab.count(css("[data-word=WANE]")) == 1
+  tab.press_in("Remove WANE", "enter")
+  expect tally(tab) == "6 3 1" and not verdict(tab).contains(under_way)
+}
+
+test "a hinted word is spare once the hints have no more need of it" {
+  tab = open_tab("/")
+  follow_hints(tab, 1)
+  expect verdict(tab) == ""
+  write(tab, "milt")
+  expect verdict(tab) == "The cousins are all joined. You don’t need SILK. / On target"
 }

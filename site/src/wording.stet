@@ -9,6 +9,7 @@ import ./rules/board { Board, Refusal }
 import ./rules/words { Word, distance, is_slip, word_size }
 
 pub const unsaved = "Your latest cards aren’t saved, and will be lost when you leave."
+pub const under_way = "A smaller tree is under way. Another hint goes on with it."
 
 // Such as "MALT, MILK and MINT".
 pub fn listed(found: [Word]) -> Text {

@@ -38,10 +38,7 @@ pub fn hint_for(puzzle: Puzzle, board: Board) -> Hint {
     }
   }
 
-  pool = words.everyday() + puzzle.solution.lost_cards()
-  plan = smallest_family(board.cousins, pool, favorites: board.lost)
-    else panic("the pool holds the puzzle's own solution")
-
+  plan = plan_for(puzzle, board)
   for (a, b) in plan.tree.links() {
     if board.has(a) and not board.has(b) { return :write(clue(a, b)) }
     if board.has(b) and not board.has(a) { return :write(clue(b, a)) }
@@ -60,6 +57,47 @@ pub fn hint_for(puzzle: Puzzle, board: Board) -> Hint {
   proof pigeonhole(plan.lost_cards(), word => word, board.lost)
   prove if plan.score() >= board.lost.size { uses_every_card(plan.tree, board) }
   if plan.score() < board.lost.size { :tidy_up } else { :nothing_better }
+}
+
+// The tree that the hints lead to from these cards.
+fn plan_for(puzzle: Puzzle, board: Board) -> Family {
+  pool = words.everyday() + puzzle.solution.lost_cards()
+  smallest_family(board.cousins, pool, favorites: board.lost)
+    else panic("the pool holds the puzzle's own solution")
+}
+
+// If the cousins are joined, this is the smaller tree that the hints have begun and not finished.
+// `hinted` has the words that they've given.
+pub fn tree_under_way(puzzle: Puzzle, board: Board, hinted: Set<Text>) -> Family? {
+  claim if result is some(goal) { uses_hint(goal, board, hinted) }
+
+  // While the hints still need a word that they gave, it's their own tree that's under way.
+  claim if needed_family(board) returns some(needed) and plan_for(puzzle, board) returns plan {
+    if plan.score() < needed.score() and uses_hint(plan, board, hinted) { result == plan }
+  }
+
+  if not board.lost.any(word => hinted.has(word.text)) { return none }
+  needed = try needed_family(board)
+
+  // The hints may only be doing without a word thanks to spare cards, and need it once those go.
+  unspared = board.lost.filter(word => needed.tree.has(word) or hinted.has(word.text))
+  for cards in [board, Board(board.cousins, lost: unspared)] {
+    plan = plan_for(puzzle, cards)
+    if plan.score() >= needed.score() { return none }
+    if uses_hint(plan, board, hinted) { return plan }
+  }
+
+  none
+}
+
+fn uses_hint(plan: Family, board: Board, hinted: Set<Text>) -> Bool {
+  board.lost.any(word => hinted.has(word.text) and plan.tree.has(word))
+}
+
+// The smallest tree that the board's own cards make.
+fn needed_family(board: Board) -> Family? {
+  // The player knows these words, so as favorites the rare ones are as good as any.
+  smallest_family(board.cousins, [], favorites: board.lost)
 }
 
 spec fn is_on(board: Board, tree: Tree) -> Bool {
@@ -81,23 +119,33 @@ fn clue(from: Word, answer: Word) -> Clue {
 }
 
 // The board without the most cards that could go while leaving the cousins joined. Until they're
-// joined, there's no telling which cards are spare, so none are.
-pub fn tidied(board: Board) -> Board {
+// joined, there's no telling which cards are spare, so none are. Nor are those of a tree that's
+// under way.
+pub fn tidied(board: Board, under_way: Family? = none) -> Board {
   claim result.cousins == board.cousins
   claim every word in result.lost { board.lost.has(word) }
 
   // If any card goes, those that are left make a finished tree.
-  claim result == board or result.family() is not none
+  claim if result.family() returns finished { result == board or finished is not none }
 
-  // The player knows these words, so as favorites the rare ones are as good as any.
-  needed = smallest_family(board.cousins, [], favorites: board.lost) else return board
-  Board(board.cousins, lost: board.lost.filter(word => needed.tree.has(word)))
+  claim every word in board.lost {
+    if under_way is some(goal) and goal.tree.has(word) { result.has(word) }
+  }
+
+  needed = needed_family(board) else return board
+  tidy = Board(board.cousins, lost: board.lost.filter(word => needed.tree.has(word)))
+  goal = under_way else return tidy
+  kept =
+    Board(board.cousins, lost: board.lost.filter(word => tidy.has(word) or goal.tree.has(word)))
+
+  // A card of the tree that's under way may only be linked to the rest by a spare one.
+  if kept.family() is none { board } else { kept }
 }
 
 // The cards that tidying would take out.
-pub fn spare_cards(board: Board) -> List<Word> {
-  claim result == board.lost.filter(word => not tidied(board).has(word))
+pub fn spare_cards(board: Board, under_way: Family? = none) -> List<Word> {
+  claim result == board.lost.filter(word => not tidied(board, under_way).has(word))
 
-  tidy = tidied(board)
+  tidy = tidied(board, under_way)
   board.lost.filter(word => not tidy.has(word))
 }

@@ -163,9 +163,10 @@ fn Player.new(seed: Int, edit rng: random.Rng) -> Player {
 
 // Presses Tidy up for as long as it's offered, and returns the cards that went.
 fn Player.tidy(edit self) -> List<Word> {
-  spare = spare_cards(@board)
+  under_way = tree_under_way(@puzzle, @board, @hinted)
+  spare = spare_cards(@board, under_way)
   if spare.is_empty() { return [] }
-  @board = tidied(@board)
+  @board = tidied(@board, under_way)
   spare + @tidy()
 }
 
@@ -202,4 +203,11 @@ test "whatever else is written, a hinted word that's tidied away isn't hinted ag
   player.board = Board(player.board.cousins, lost: player.board.lost + tried)
   _ = player.tidy()
   while player.write_hint() is some(word) { expect word != given }
+}
+
+test "tidying keeps a spare card that's the only link to a tree that's under way" {
+  puzzle = Puzzle.read("SAGE HARE SAND WINE")
+  board = Board(puzzle.cousins(), lost: list("CAGE CARE CANE LANE LAND LINE PINE PINT"))
+  goal = smallest_family(list("PINT HINT"), [])
+  expect spelled(spare_cards(board)) == "PINE PINT" and spare_cards(board, goal).is_empty()
 }
