@@ -2,7 +2,7 @@
 import json
 import random
 import test_tabs { BrowserTab, TabStorageArea, css, open_tab }
-import ./playing { best, marked_best, tally, write }
+import ./playing { best, marked_best, streak, tally, write }
 import ./rules/progress { Progress }
 import ./rules/recipes { recipes }
 
@@ -238,4 +238,20 @@ test "whenever the cards on the page aren't the ones that are saved, the page sa
     session.take_step(tab, edit rng)
     expect shows_what_is_saved(tab, session.recipe) or tab.is_visible(unsaved)
   }
+}
+
+test "after damage, another tab's move leaves this one's album and its warning, and isn't erased" {
+  first = open_tab("/?day=today")
+  write(first, "peat neat peal")
+  cut_save_short(first, 3)
+  second = open_tab("/?cousins=BEET-BEAN-BOOT")
+  write(second, "beat")
+  expect tally(first) == "3 3 1" and best(first) == "3" and streak(first) == "Streak: 1 day"
+  expect first.is_visible(unsaved)
+  first.press_in("Remove PEAL", "enter")
+  expect tally(first) == "2 3 2" and first.is_visible(unsaved)
+  second.reload()
+  expect tally(second) == "1 2 2" and not second.is_visible(unsaved)
+  first.reload()
+  expect tally(first) == "0 3 3" and not first.is_visible(unsaved)
 }
