@@ -255,3 +255,34 @@ test "after damage, another tab's move leaves this one's album and its warning, 
   first.reload()
   expect tally(first) == "0 3 3" and not first.is_visible(unsaved)
 }
+
+fn stored_album(tab: BrowserTab) -> Progress? { json.try_decode<Progress>(try saved_text(tab)) }
+
+fn cards_and_best(tab: BrowserTab) -> Text { "{tally(tab)} {marked_best(tab)}" }
+
+test "however a save is damaged, a move in one tab takes nothing from another tab's puzzle" {
+  set_time_limit(120s)
+  var rng = random.new(each(0..10))
+  tabs = [0, 1].map(recipe => open_tab("/?cousins={recipes[recipe].key}"))
+  for _ in 0..30 {
+    mover = rng.below(2)
+    (tab, other, key) = (tabs[mover], tabs[1 - mover], recipes[1 - mover].key)
+    (shown, stored) = (cards_and_best(other), stored_album(tab))
+    match rng.below(8) {
+      0 | 1 => tab.store(:unsent, "recipe-card", "[not json", is_heard: rng.below(2) == 0)
+      2 => tab.reload()
+      3 => tab.click("Hint")
+      else => {
+        write_or_remove(tab, mover, edit rng)
+        expect shows_what_is_saved(tab, mover) or tab.is_visible(unsaved)
+        expect shows_what_is_saved(other, 1 - mover) or other.is_visible(unsaved)
+      }
+    }
+
+    // A tab that opened on the damage has a clean page, until another puts its cards back.
+    expect cards_and_best(other) == shown or shown == "0 2 3 –"
+    if stored is some(before) and stored_album(tab) is some(after) {
+      expect after.attempt(key) == before.attempt(key)
+    }
+  }
+}
