@@ -33,7 +33,9 @@ It's written in Stet, whose pages are experimental. It has only been tried in Ch
 - If a save fails, a warning stays under the field, on every puzzle, until a save succeeds. Each move
   tries again, and saves the earlier ones too.
 - A damaged save opens as an empty album, and the page says so until a move or some help is saved. If
-  it's damaged while the page is open, the cards stay, with the warning that they aren't saved.
+  it's damaged while the page is open, the cards stay, with the warning that they aren't saved. If
+  another tab then saves an album that lacks any of them, this one keeps its own, and its warning, and saves
+  nothing more until it's reloaded. That holds even if it was frozen, and missed the damage.
 - **Undo** goes back to when the puzzle was opened or thrown away, or to when another tab last changed
   its cards.
 
@@ -168,6 +170,8 @@ Days and leaves:
 - **The leaves are just the album's puzzles that aren't a recipe or a daily up to today's.** Each comes
   once, in alphabetical order. Telling which saved entries can be read as cousins is only tested.
 - **Throwing a leaf away takes it out of the album, and changes no other puzzle, no help and no kept day.**
+- **An album that was saved over damage never takes the place of one with more:** a puzzle, a card, a kept
+  day, or a best that it doesn't beat. Help and marks, and that such an album is recognized, are only tested.
 
 One rule is proved of the whole page, if pages behave as Stet's experimental model of them says:
 - **Throw away does nothing until a question has been answered yes.** It's only tested that the question
@@ -200,7 +204,8 @@ These are only tested:
 - That a × which gets the focus from the keyboard is wholly in the frame, and isn't covered.
 - That the page says so whenever its cards failed to save. Random sessions fill and free the storage
   while another tab plays, and compare the page with what's stored after every step.
-- That a damaged save is reported.
+- That a damaged save is reported. In random sessions that damage it under two tabs, neither takes anything
+  from the other's puzzle.
 - That the album outlasts a crash. Scripts kill Chromium five seconds after a step, and compare it with one
   that wasn't killed. They also play while the album is still coming back.
 - That each daily has five everyday cousins, an everyday tree and its weekday's target, and that none

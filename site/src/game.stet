@@ -191,7 +191,6 @@ fn play(next: Board, report: Str) -> ignorable Bool {
 
 // A tab that the browser had frozen may have missed another's moves, and only finds out here.
 fn save(next: Board, report: Str) -> ignorable Bool {
-  saving.take_stored_help(@board.cousins)
   calendar.look_at_clock()
   if not saving.make(:move(@puzzle, @seen, next, calendar.today)) {
     forget_moves()

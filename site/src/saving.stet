@@ -1,5 +1,6 @@
 // The album, and how the browser keeps it. It's in the area `:unsent`, which outlasts a crash.
 import json
+import page
 import storage
 import time { Date }
 import ./rules/board { Board }
@@ -21,7 +22,18 @@ var unmoved_text = if Storage.get(:unsent, album_key) is none {
 
 live unmoved = json.try_decode<Progress>(@unmoved_text else "")
 
-live slot = storage.slot(album_key, @unmoved else Progress {}, area: :unsent, shows_notice: false)
+live slot = storage.slot(
+  album_key,
+  @unmoved else Progress {},
+  area: :unsent,
+  shows_notice: false,
+  on.outside_change: follow(),
+)
+
+// This is the slot's album, until another tab replaces a damaged save with one that has less. This
+// tab may then have the only copy, so it keeps that, and saves nothing more until it's reloaded.
+var held = @slot.value
+var is_cut_off = false
 
 // What a crash has taken is put back a moment after the page opens. A save before then would take
 // its place, so changes are shown at once, but wait to be saved.
@@ -29,7 +41,7 @@ var is_recovering = true
 var waiting: List<Change> = []
 var is_overdue = false
 
-pub live album = with_changes(@slot.value, @waiting)
+pub live album = with_changes(@held, @waiting)
 
 // True if the save was damaged when the page opened, until a move or help is saved in its place.
 pub var is_album_lost = @slot.is_unreadable or (@unmoved_text is not none and @unmoved is none)
@@ -37,7 +49,7 @@ pub var is_album_lost = @slot.is_unreadable or (@unmoved_text is not none and @u
 // Every puzzle is in the one slot, so a save that succeeds brings them all up to date. If the save
 // is damaged while the page is open, the slot keeps its cards, but they're no longer stored.
 pub live is_unsaved =
-  @slot.has_failed or (@slot.is_unreadable and not @is_album_lost) or @is_overdue
+  @slot.has_failed or (@slot.is_unreadable and not @is_album_lost) or @is_cut_off or @is_overdue
 
 task recover {
   // The browser only answers for a file once it has put the texts back.
@@ -71,29 +83,56 @@ task await_new_album {
 
 // Returns false if it's a move on cards that another tab has changed.
 pub fn make(take change: Change) -> ignorable Bool {
-  if not @is_recovering { return @slot.change(it => apply(change, edit it)) }
-  var trial = copy @album
-  if not apply(change, edit trial) { return false }
-  @waiting.push(change)
-  true
+  if @is_recovering {
+    var trial = copy @album
+    if not apply(change, edit trial) { return false }
+    @waiting.push(change)
+    return true
+  }
+
+  read_again()
+  if change is :move(_, _, board, _) { take_stored_help(board.cousins) }
+  save(it => apply(change, edit it))
 }
 
 pub fn throw_away(key: Text) {
   await until not @is_recovering
-  @slot.change(it => it.throw_away(key))
+  read_again()
+  save(it => it.throw_away(key))
 }
 
 // Takes in what other tabs have saved, in case this one was frozen and missed it.
-pub fn read_again() { @slot.read_again() }
+pub fn read_again() {
+  @slot.read_again()
+  follow()
+}
+
+fn follow() {
+  if not @is_recovering and not @held.gives_way_to(@slot.value) { @is_cut_off = true }
+  if not @is_cut_off { @held = @slot.value }
+}
+
+fn save<R: Owned>(make_change: pure fn(edit Progress) -> R) -> R {
+  if @is_cut_off { return make_change(edit @held) }
+  edition = if @slot.is_unreadable { some(page.uuid()) } else { none }
+  outcome = @slot.change(it => {
+    if edition is some(name) { it.edition = name }
+    make_change(edit it)
+  })
+
+  @held = @slot.value
+  outcome
+}
 
 // A tab with unsaved changes stops following the others, but their help still counts in it.
-pub fn take_stored_help(cousins: [Word]) {
-  if not @slot.has_failed { return }
+fn take_stored_help(cousins: [Word]) {
+  if not @slot.has_failed and not @is_cut_off { return }
   stored = json.try_decode<Progress>(Storage.get(:unsent, album_key) else return) else return
   make(:help(cousins, stored.help_on(cousins)))
 }
 
 fn stop_waiting() {
+  read_again()
   @is_recovering = false
   @is_overdue = false
   for change in replace(edit @waiting, []) { make(change) }

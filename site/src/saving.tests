@@ -286,3 +286,43 @@ test "however a save is damaged, a move in one tab takes nothing from another ta
     }
   }
 }
+
+test "a tab that missed both the damage and the other's move keeps its album too" {
+  tab = open_tab("/?day=today")
+  write(tab, "peat neat")
+  other = open_tab("/", browser: "other")
+  other.store(:unsent, "recipe-card", "[not json")
+  other.visit("/?cousins=PEAR-REAR-HEAR-NEWT-TEAL")
+  other.click("Hint")
+  tab.store(:unsent, "recipe-card", saved_text(other), is_heard: false)
+  write(tab, "peal")
+  expect marked_best(tab) == "3 with 1 hint" and tab.is_visible(unsaved)
+  expect saved_text(tab) == saved_text(other)
+}
+
+test "a tab that's cut off by damage can throw a leaf away, and erases nothing" {
+  first = open_tab("/?cousins=COLD-CORD-WARM")
+  write(first, "word")
+  cut_save_short(first, 3)
+  write(open_tab("/"), "mink")
+  theirs = saved_text(first)
+  for button in ["Recipes", "Throw away COLD CORD WARM", "Throw it away", "Close"] {
+    first.click(button)
+  }
+
+  expect tally(first) == "0 2 2" and first.is_visible(unsaved) and saved_text(first) == theirs
+}
+
+test "tabs go on sharing an album that one of them has saved again, whole" {
+  (first, second) = (open_tab("/"), open_tab("/"))
+  write(first, "mink")
+  cut_save_short(first, 3)
+  third = open_tab("/")
+  write(second, "silk")
+  for tab in [first, second, third] {
+    expect tally(tab) == "2 2 1" and tab.count(css("[role=alert]")) == 0
+  }
+
+  first.click("Start over")
+  expect tally(second) == "0 2 3" and tally(third) == "0 2 3"
+}

@@ -19,6 +19,12 @@ pub spec fn is_sum(total: Help, earlier: Help, more: Help) -> Bool {
   }
 }
 
+pub fn Help.has_all_of(self, other: Help) -> Bool {
+  claim result == @includes(other)
+
+  (@has_seen_answer or not other.has_seen_answer) and other.hinted.all(word => @hinted.has(word))
+}
+
 pub spec fn Help.includes(self, other: Help) -> Bool {
   (@has_seen_answer or not other.has_seen_answer)
     and every word in other.hinted { @hinted.has(word) }

@@ -15,11 +15,13 @@ pub data Attempt { lost: List<Text> = [], best: List<Text> = [], mark: Help? = n
 Attempt is Json
 
 // There's an attempt for each puzzle that has been played, under the puzzle's key. Help is under
-// its cousins' `set_key`, since the same words in another order have the same answers.
+// its cousins' `set_key`, since the same words in another order have the same answers. An album
+// gets a new `edition` whenever it's saved in place of damaged text.
 pub data Progress {
   attempts: Map<Text, Attempt> = Map(),
   help: Map<Text, Help> = Map(),
   kept_days: Set<Date> = Set(),
+  edition: Text = "",
 }
 
 Progress is Json
@@ -50,6 +52,14 @@ fn Attempt.record(edit self, board: Board, help: Help) {
   if @best_family(board.cousins) is some(best) and best.score() <= family.score() { return }
   @best = @lost
   @mark = help
+}
+
+// True if this has all of the other's cards, and its best or a smaller one.
+fn Attempt.has_all_of(self, other: Attempt) -> Bool {
+  other.lost.all(word => @lost.has(word))
+    and (other.best.is_empty()
+      or (@best == other.best and @mark == other.mark)
+      or 0 < @best.size < other.best.size)
 }
 
 pub fn Progress.attempt(self, key: Str) -> Attempt { @attempts.get(key) else Attempt {} }
@@ -151,6 +161,33 @@ pub fn Progress.throw_away(edit self, key: Str) {
   claim identical(@help, old @help) and identical(@kept_days, old @kept_days)
 
   @attempts.swap_remove(key)
+}
+
+// True if a tab that shows this album can show the saved one instead. Whoever saved another edition
+// couldn't read the last, so what's missing from it was lost, and not taken out by the player.
+pub fn Progress.gives_way_to(self, saved: Progress) -> Bool {
+  claim if saved.edition == @edition { result }
+
+  // Another edition never costs a puzzle, a card or a kept day, and a best only goes for a smaller.
+  spec is_replaced = result and saved.edition != @edition
+  claim every key, mine in @attempts {
+    if is_replaced {
+      saved.attempts.get(key) is some(theirs)
+        and (every word in mine.lost { theirs.lost.has(word) })
+        and if theirs.best != mine.best and not mine.best.is_empty() {
+          0 < theirs.best.size < mine.best.size
+        }
+    }
+  }
+
+  claim every date in @kept_days {
+    if is_replaced { saved.kept_days.has(date) }
+  }
+
+  if saved.edition == @edition { return true }
+  @attempts.all((key, mine) => saved.attempts.get(key)?.has_all_of(mine) == true)
+    and @help.all((key, mine) => saved.help.get(key)?.has_all_of(mine) == true)
+    and @kept_days.all(date => saved.kept_days.has(date))
 }
 
 // True if today isn't kept but still could be, and seeing an answer for these cousins would end
