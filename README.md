@@ -92,14 +92,14 @@ size. The only rare words that a hint gives are those in the target's tree.
 ## Limits
 - The daily, the streak and the marks trust the device's clock and storage. Someone who changes the
   date, edits or clears what's saved, or looks at the answer in another browser can fool them.
-- Help that was taken before this version wasn't recorded, so it doesn't count. A tab that's still
-  running the older version drops the help, the marks and the streak when it saves.
+- Help that was taken before there were marks wasn't recorded, so it doesn't count.
 - A crash can lose the last five seconds. Outlasting one relies on a second copy, in the browser's
   IndexedDB. If the browser refuses just that copy, there's no warning, and a crash can lose a minute.
 - Just after a crash, making a move and leaving within two seconds, before the album has come back, saves
   that move in place of what the crash took.
-- An album from an earlier release is copied when this one first opens. Going back to that release shows
-  it as it was then.
+- An album from an earlier release is copied when this one first opens. A tab that's still running that
+  release then warns that it can't save, until it's reloaded. Going back to that release shows the album as
+  it was when it was copied, and this one doesn't see what's played there.
 - The list of dailies has 1,001 days. On 28 September 2029 it starts again, with each day's cousins in
   another order. That gives a clean page, but earlier help on them counts, and so an answer that was
   seen then means that the day can't be kept.

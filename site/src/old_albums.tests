@@ -56,3 +56,11 @@ test "an earlier release's album doesn't stand in for a later one that's damaged
   expect tally(tab) == "0 3 3"
   expect alerts(tab) == ["Your saved album couldn’t be read, so this one starts empty."]
 }
+
+test "the earlier release keeps its album, with a field that its open tabs won't write over" {
+  tab = open_blank_tab()
+  tab.store(:local, "recipe-card", album)
+  tab.visit("/")
+  write(tab, "mink")
+  expect tab.stored(:local, "recipe-card") == album[..album.size - 1] + `,"edition":""}`
+}

@@ -54,10 +54,7 @@ pub live is_unsaved =
 task recover {
   // The browser only answers for a file once it has put the texts back.
   _ = await Storage.get_file(album_key)
-  if Storage.get(:local, album_key) is some(text) {
-    _ = Storage.set_if_unchanged(:unsent, album_key, none, text)
-  }
-
+  move_earlier_album()
   stop_waiting()
 }
 
@@ -129,6 +126,18 @@ fn take_stored_help(cousins: [Word]) {
   if not @slot.has_failed and not @is_cut_off { return }
   stored = json.try_decode<Progress>(Storage.get(:unsent, album_key) else return) else return
   make(:help(cousins, stored.help_on(cousins)))
+}
+
+fn move_earlier_album() {
+  text = Storage.get(:local, album_key) else return
+  if not Storage.set_if_unchanged(:unsent, album_key, none, text) { return }
+
+  // A tab of the earlier release may still be open, and would save where this one no longer looks.
+  // It warns instead if its text has a field that it doesn't know, once this slot has saved a
+  // change.
+  earlier = json.try_decode<Progress>(text) else return
+  _ = Storage.set(:local, album_key, json.encode(earlier))
+  @slot.set(Progress { ..earlier, edition: page.uuid() })
 }
 
 fn stop_waiting() {

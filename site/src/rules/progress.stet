@@ -16,7 +16,7 @@ Attempt is Json
 
 // There's an attempt for each puzzle that has been played, under the puzzle's key. Help is under
 // its cousins' `set_key`, since the same words in another order have the same answers. An album
-// gets a new `edition` whenever it's saved in place of damaged text.
+// gets a new `edition` when it's saved in place of damaged text, or of an earlier release's album.
 pub data Progress {
   attempts: Map<Text, Attempt> = Map(),
   help: Map<Text, Help> = Map(),
