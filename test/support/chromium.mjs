@@ -1,4 +1,4 @@
-// Plays the built site in a Chromium that can be killed, which a page test's browser can't.
+// Plays the built site in a Chromium that can be killed or put to sleep, which a page test's browser can't.
 import { spawn } from "node:child_process"
 import { once } from "node:events"
 import { mkdtempSync, readFile, rmSync } from "node:fs"
@@ -21,7 +21,7 @@ await once(server.listen(0, "127.0.0.1").unref(), "listening")
 // The page's clock starts on Monday 1 March 2027 at 09:00, as a page test's does.
 const set_clock = `{
   const real = Date.now
-  Date.now = () => real() + ${Date.UTC(2027, 2, 1, 9) - Date.now()}
+  Date.now = () => real() + ${Date.UTC(2027, 2, 1, 9) - Date.now()} + Number(sessionStorage.slept ?? 0)
 }`
 
 // With "&slow" in its address, the page's database is busy until `is_busy` is set to false.
@@ -68,6 +68,11 @@ export class Browser {
     await this.#start(address)
   }
 
+  // While a device sleeps, its clock goes on and its timers don't.
+  sleep_for(hours) {
+    return this.run(`sessionStorage.slept = Number(sessionStorage.slept ?? 0) + ${hours * 3_600_000}`)
+  }
+
   async visit(address) {
     await this.run("window.is_leaving = true")
     await this.#send("Page.navigate", { url: `http://127.0.0.1:${server.address().port}${address}` })
@@ -92,9 +97,10 @@ export class Browser {
   }
 
   async press(label) {
-    const button = `[...document.querySelectorAll("button")].find(it => (it.ariaLabel ?? it.textContent) === "${label}")`
-    await expect_soon(() => this.run(`${button} !== undefined`), true)
-    await this.run(`${button}.click()`)
+    const controls = `[...document.querySelectorAll("button, a strong")]`
+    const control = `${controls}.find(it => (it.ariaLabel ?? it.textContent) === "${label}")`
+    await expect_soon(() => this.run(`${control} !== undefined`), true)
+    await this.run(`${control}.click()`)
   }
 
   async #start(address) {
