@@ -1,6 +1,6 @@
 import clock { FakeClock }
 import test_tabs { css, open_blank_tab, open_tab, wait }
-import ./playing { best, notice, tally, title, write }
+import ./playing { best, has_cards, notice, tally, title, write }
 
 with test_tabs
 
@@ -165,4 +165,14 @@ test "the longest records fit their cards on a phone, and the tally's mark fits 
     == ["3 lost cards, after seeing the answer", "Target beaten"]
   expect not tab.overflows_horizontally(css("dialog"))
   expect not tab.overflows_horizontally(css("nav a:nth-child(2)"))
+}
+
+test "a past day opens, even if the address named it before it had come" {
+  tab = open_tab("/?day=2027-03-02")
+  wait(48h)
+  expect title(tab) == "1 March 2027" and tab.count(css("[role=alert]")) == 1
+  tab.click("Recipes")
+  tab.click(css("dialog a", showing: "2 March 2027"))
+  expect title(tab) == "2 March 2027" and has_cards(tab, "HARE-SAWS-PAYS-OARS-BATS")
+  expect tally(tab) == "0 4 5" and tab.count(css("[role=alert]")) == 0
 }
