@@ -9,7 +9,7 @@ It's written in Stet, whose pages are experimental. It has only been tried in Ch
     stet run --watch    # serves it at http://127.0.0.1:8080, and needs Node 22.15 or later
     stet prove          # proves the claims
     stet test           # runs the tests, a few of them in Chromium
-    stet test --scripts # also runs test/, which kills a real Chromium
+    stet test --scripts # also runs test/, which crashes a real Chromium and moves its clock
     stet release        # writes the site to site/dist
 
 ## How to play
@@ -51,7 +51,8 @@ size. The only rare words that a hint gives are those in the target's tree.
 - Today is the date on your device, but never before 1 January 2027. `?day=2027-03-01` opens that date,
   and `?day=today` today's. A future date or any other value opens today's, and says so. An address
   that has `?cousins=` too opens those cousins.
-- A puzzle that's open at midnight stays open.
+- A puzzle that's open at midnight stays open. A day that's pressed in the tin opens, whatever the address
+  was, and **Today’s recipe** opens the date that the device has when it's pressed.
 - A daily's cousins in the same order, opened by `?cousins=`, share its cards, its best and its place in
   the streak. They're still titled A Loose Leaf, and are copied with that address.
 
@@ -108,6 +109,7 @@ size. The only rare words that a hint gives are those in the target's tree.
   other tab's help still counts in this one's marks.
 - Undo doesn't outlast a reload or a visit to another puzzle, so cards that were cleared by Start over
   are then gone. A best tree is kept.
+- After a device wakes, a tin that was left open can list the earlier week for up to a minute.
 - The tin lists only a week of dailies. The cards of an older one are saved, but only its address leads
   back to them.
 - The tin doesn't solve its leaves. So built-in words that make no puzzle are listed, if the save was
@@ -212,6 +214,7 @@ These are only tested:
   repeats in 1,000 days. Every line of the list is solved, and a checksum keeps it from changing. The
   tin's stamps use listed targets, which are compared with the real trees'.
 - What today is, in several time zones and across midnight, and that it's the date that a move is given.
+  That the tin opens the day that's pressed, also after the device has slept.
 - That the page counts each hint and answer as help, words the marks rightly, and asks before giving up
   today. Random sessions compare the marks, the question and the streak with plain models.
 - That every puzzle's key is well formed, and that the tin shows each leaf with its record, from old
@@ -221,7 +224,7 @@ These are only tested:
 - Undo, the browser's storage, two tabs at once, that a puzzle's address opens the same puzzle, and that
   no two puzzles are saved under one key.
 
-Speed, and the date after a device has slept, were only checked by hand in Chromium. With 1,000 days
+Speed, and the warning in an earlier release's tab, were only checked by hand in Chromium. With 1,000 days
 played, the tin opens in about 0.05 s and a daily in 0.2 s, or 0.2 s and 0.7 s on a CPU slowed four times.
 With 200 finished leaves as well, the tin opens in about 0.1 s, or 0.35 s.
 

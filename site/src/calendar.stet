@@ -32,8 +32,15 @@ task follow_clock {
 // Timers stop while a device sleeps, so whatever depends on the date calls this first.
 pub fn look_at_clock() { @today = read_today() }
 
+// Opens a date's daily, or today's if none is given. The address may name that date already, from
+// before it had come, so it's read afresh either way.
+pub fn open(date: Date?) {
+  reopen()
+  router.push(link_to(date else @today))
+}
+
 // Reads the address as if it had just been opened.
-pub fn reopen() {
+fn reopen() {
   look_at_clock()
   @opened_on = @today
 }

@@ -1,6 +1,7 @@
 // The recipe tin, where the player picks a puzzle.
 import icons { Icon }
 import router
+import time { Date }
 import widgets/dialog
 import ./calendar
 import ./game
@@ -43,9 +44,13 @@ pub view Tin(on.close) {
 }
 
 view Dailies(on.open) {
-  // After midnight, the address may be today's already, with yesterday's puzzle still open.
-  fn open_today() {
-    calendar.reopen()
+  // A link only knows the date when it was drawn, so it's just followed to open another tab.
+  fn open(press: PointerEvent, date: Date?) {
+    if not (press.ctrl or press.meta or press.shift or press.alt) {
+      press.prevent_default()
+      calendar.open(date)
+    }
+
     on.open()
   }
 
@@ -54,8 +59,8 @@ view Dailies(on.open) {
       title="Today’s recipe"
       key_text={daily.key_for(calendar.today)}
       target={daily.target_for(calendar.today)}
-      link={calendar.link_to(calendar.today)}
-      on.open={open_today()}
+      link="?day=today"
+      on.open={open(value, none)}
     />
     for date in daily.days_before(calendar.today) key date.day_number() {
       recipe = daily.recipe_on(date)
@@ -64,7 +69,7 @@ view Dailies(on.open) {
         key_text={recipe.key}
         target={daily.target_for(date)}
         link={calendar.link_to(date)}
-        on.open={on.open()}
+        on.open={open(value, date)}
       />
     }
   </nav>
@@ -106,8 +111,18 @@ view LooseLeaves(on.open) {
 }
 
 // A leaf has no title, and no target to be stamped against.
-view Divider(title: Str? = none, key_text: Str, target: Int? = none, link: Href, on.open) {
-  <a href={link} aria-current={if key_text == game.puzzle.key() { "page" }} on.click={on.open()}>
+view Divider(
+  title: Str? = none,
+  key_text: Str,
+  target: Int? = none,
+  link: Href,
+  on.open: PointerEvent,
+) {
+  <a
+    href={link}
+    aria-current={if key_text == game.puzzle.key() { "page" }}
+    on.click={on.open(event)}
+  >
     if title is some(text) { <strong>{text}</strong> }
     <small>{wording.cousins_in(key_text)}</small>
     <span class="record"><Record key_text={key_text} target={target}/></span>
