@@ -154,8 +154,8 @@ Moves and help:
   from its puzzle that the player couldn't see.
 - A recorded move's cards are read back the same. The best is then the smaller of the earlier best and the
   move's finished tree, so no move makes it worse. Back to my best gives a finished tree with that score.
-- A move puts its puzzle in the album, and neither adds another nor takes one out. That it leaves the other
-  puzzles' cards, bests and marks alone is proved of recording its cards, and only tested of the whole move.
+- A move puts its puzzle in the album, and neither adds another nor takes one out. **It leaves every other
+  puzzle's cards, best and mark alone.**
 - **A move that gives a new best marks it with all the help that the album has on those cousins.** Any
   other move on that puzzle leaves the mark alone, and so does later help.
 - **Neither a move nor more help takes any help back.** Help adds just the hint or the answer that was

@@ -124,6 +124,11 @@ pub fn Progress.play(edit self, puzzle: Puzzle, seen: Seen, board: Board, today:
     @attempts.has(other) == (old @attempts.has(other) or (result and other == key))
   }
 
+  // It never takes away another puzzle's cards, best or mark.
+  claim every other: Text {
+    if other != key { @attempt(other) == old @attempt(other) }
+  }
+
   // A mark that changes never owns up to less help than the album had taken.
   claim @attempt(key).mark == (old @attempt(key)).mark
     or (@attempt(key).mark is some(mark) and mark.includes(help))
