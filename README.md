@@ -16,7 +16,8 @@ It's written in Stet, whose pages are experimental. It has only been tried in Ch
 - Type a four-letter word that's one letter away from any card. The album draws the links itself.
   Submitting a blank field only puts the cursor there.
 - Every lost card on the page counts, and the tree is finished when all the cards are in it. The ×
-  takes a card out. Once the cousins are joined, **Tidy up** takes out any that they don't need.
+  takes a card out. Once the cousins are joined, **Tidy up** takes out any that they don't need, unless
+  the hints do.
 - The album zooms and pans. A × that gets the focus from the keyboard is brought into view.
 - **Hint** gives a word with a gap, and then the word. **Show the target’s tree** gives a whole answer.
   Neither adds to your score, but both are remembered as help.
@@ -34,8 +35,8 @@ It's written in Stet, whose pages are experimental. It has only been tried in Ch
   tries again, and saves the earlier ones too.
 - A damaged save opens as an empty album, and the page says so until a move or some help is saved. If
   it's damaged while the page is open, the cards stay, with the warning that they aren't saved. If
-  another tab then saves an album that lacks any of them, this one keeps its own, and its warning, and saves
-  nothing more until it's reloaded. That holds even if it was frozen, and missed the damage.
+  another tab then saves an album that lacks anything in this one's, this one keeps its own, and its warning,
+  and saves nothing more until it's reloaded. That holds even if it was frozen, and missed the damage.
 - **Undo** goes back to when the puzzle was opened or thrown away, or to when another tab last changed
   its cards.
 
@@ -108,7 +109,7 @@ size. The only rare words that a hint gives are those in the target's tree.
   reloaded, so as not to erase the other's. It keeps its warning, and loses those at the reload. The
   other tab's help still counts in this one's marks.
 - Undo doesn't outlast a reload or a visit to another puzzle, so cards that were cleared by Start over
-  are then gone. A best tree is kept.
+  are then gone. A best tree is kept. It goes back 1,000 moves at most.
 - After a device wakes, a tin that was left open can list the earlier week for up to a minute.
 - The tin lists only a week of dailies. The cards of an older one are saved, but only its address leads
   back to them.
@@ -172,8 +173,11 @@ Days and leaves:
 - **The leaves are just the album's puzzles that aren't a recipe or a daily up to today's.** Each comes
   once, in alphabetical order. Telling which saved entries can be read as cousins is only tested.
 - **Throwing a leaf away takes it out of the album, and changes no other puzzle, no help and no kept day.**
-- **An album that was saved over damage never takes the place of one with more:** a puzzle, a card, a kept
-  day, or a best that it doesn't beat. Help and marks, and that such an album is recognized, are only tested.
+
+Damage:
+- **An album only gives way to one that was saved over damage if that has all its puzzles, cards and kept
+  days,** and its bests or ones with fewer words. Help and marks, telling that an album was saved over
+  damage, and that a tab does take one that has everything, are only tested.
 
 One rule is proved of the whole page, if pages behave as Stet's experimental model of them says:
 - **Throw away does nothing until a question has been answered yes.** It's only tested that the question
