@@ -97,8 +97,7 @@ size. The only rare words that a hint gives are those in the target's tree.
 - Help that was taken before there were marks wasn't recorded, so it doesn't count.
 - A crash can lose the last five seconds. Outlasting one relies on a second copy, in the browser's
   IndexedDB. If the browser refuses just that copy, there's no warning, and a crash can lose a minute.
-- Just after a crash, making a move and leaving within two seconds, before the album has come back, saves
-  that move in place of what the crash took.
+- Just after a crash, a move is lost if you leave before the album has come back.
 - An album from an earlier release is copied when this one first opens. A tab that's still running that
   release then warns that it can't save, until it's reloaded. Going back to that release shows the album as
   it was when it was copied, and this one doesn't see what's played there.

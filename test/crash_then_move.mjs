@@ -25,12 +25,18 @@ await expect_shown(["Streak: 0 days", unsaved, "1", "3", "2", "–"])
 await finish_recovery()
 await expect_shown(kept)
 
+// So does one on another puzzle, if the player leaves at once.
+await browser.crash(`${soup}&slow`, { is_worst: true })
+await write("MEAN")
+await browser.visit("/?day=today")
+await expect_shown(kept)
+
 // One that has been warned of is given up, if the player leaves.
 await browser.crash(`${soup}&slow`, { is_worst: true })
 await write("MEAN")
 await expect_shown([unsaved, "1", "2", "3", "–"])
 
-// Moves and help on another puzzle are added to what comes back.
+// Otherwise, moves and help on another puzzle are added to what comes back.
 await browser.visit(`${soup}&slow`)
 await browser.press("Hint")
 await write("BEAT", "BOAT")
@@ -42,11 +48,14 @@ await expect_shown(kept)
 await browser.visit(soup)
 await expect_shown(["2", "2", "1", "2", "with 1 hint"])
 
-// A move that's waiting, with no warning yet, outlasts a reload.
+// If nothing had been lost, moves that are waiting outlast a reload, and then another.
+for (const word of ["WORD", "WORM"]) {
+  await browser.visit("/?cousins=COLD-CORD-WARM&slow")
+  await write(word)
+}
+
 await browser.visit("/?cousins=COLD-CORD-WARM&slow")
-await write("WORD")
-await browser.visit("/?cousins=COLD-CORD-WARM&slow")
-await expect_shown(["1", "2", "2", "–"])
+await expect_shown(["2", "2", "1", "2", "unaided"])
 
 // Throwing away waits too.
 await browser.press("Recipes")
@@ -56,4 +65,6 @@ await sleep(500)
 await expect_soon(() => browser.texts(".leaves small"), ["COLD CORD WARM"])
 await finish_recovery()
 await expect_soon(() => browser.texts(".leaves small"), [])
+await browser.visit("/?cousins=COLD-CORD-WARM")
+await expect_shown(["0", "2", "2", "–"])
 process.exit(0)

@@ -65,7 +65,8 @@ task warn_if_overdue {
   @is_overdue = true
 }
 
-// A change is only given up if the player has been warned.
+// A page that closes before the player has been warned saves what's waiting. That costs nothing
+// that a crash took, since the next page puts it back all the same.
 task save_on_leaving {
   run while not @waiting.is_empty() and not @is_overdue
 
