@@ -94,6 +94,9 @@ size. The only rare words that a hint gives are those in the target's tree.
 ## Limits
 - The daily, the streak and the marks trust the device's clock and storage. Someone who changes the
   date, edits or clears what's saved, or looks at the answer in another browser can fool them.
+- The answer for some of today's cousins, or for those and one more, shows with no question, and doesn't
+  count as help on today's.
+- The answer for a future daily's cousins shows with no question too, and that day then can't be kept.
 - Help that was taken before there were marks wasn't recorded, so it doesn't count.
 - A crash can lose the last five seconds. Outlasting one relies on a second copy, in the browser's
   IndexedDB. If the browser refuses just that copy, there's no warning, and a crash can lose a minute.
