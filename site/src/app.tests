@@ -29,6 +29,13 @@ test "a shared card counts once, and makes no loop" {
   expect has_links(tab, "MILT-MALT MILT-MILK MILT-MINT MILT-SILT MALT-SALT")
 }
 
+test "a card that joins all but one of the branches says how many" {
+  tab = open_tab("/?cousins=BAKE-CARE-COKE-SOUP")
+  write(tab, "cake")
+  expect notice(tab) == "CAKE is one slip from BAKE, CARE and COKE. That joins 3 branches!"
+  expect tally(tab) == "1 6 2"
+}
+
 test "a card that's refused says why, and stays in the field" {
   (typed, reason) = each(
     ("cat", "Every card has a word of four letters."),

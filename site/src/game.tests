@@ -18,6 +18,14 @@ test "undo takes back cards, removals and starting over, one at a time" {
   expect tab.is_disabled("Undo")
 }
 
+test "a card that joins nothing only names its neighbor, and Undo says that it's undone" {
+  tab = open_tab("/")
+  write(tab, "hint")
+  expect notice(tab) == "HINT is one slip from MINT."
+  tab.click("Undo")
+  expect notice(tab) == "Undone." and tally(tab) == "0 2 3"
+}
+
 test "the cards and the best tree outlast a reload" {
   tab = open_tab("/")
   expect best(tab) == "–"

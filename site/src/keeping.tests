@@ -154,6 +154,19 @@ test "a past day's answer shows without a question, and doesn't cost today" {
   expect streak(tab) == "Streak: 1 day"
 }
 
+test "the answer for fewer or more than today's cousins shows without a question, and isn't help" {
+  tab = open_blank_tab()
+  for cousins in ["NEWT-TEAL-PEAR", "{march_1}-DEAR"] {
+    tab.visit("/?cousins={cousins}")
+    tab.click(show_tree)
+    expect tab.is_visible("One way to do it with 3 lost cards") and not tab.is_visible(question)
+  }
+
+  tab.visit("/?day=today")
+  write(tab, answers[0])
+  expect marked_best(tab) == "3 unaided" and streak(tab) == "Streak: 1 day"
+}
+
 test "Show me asks too, if the target was met before the day" {
   tab = open_tab("/?cousins=LETS-OATS-NAPS-LAMP-RAPS")
   write(tab, answers[2])

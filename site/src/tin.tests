@@ -151,6 +151,16 @@ test "undo still works after the open daily is chosen again, before midnight or 
   expect title(tab) == "1 March 2027" and tally(tab) == "1 3 3"
 }
 
+test "Back from a daily returns to the recipe and its cards, with nothing to undo" {
+  tab = open_tab("/")
+  write(tab, "mink")
+  tab.click("Recipes")
+  tab.click(css("dialog a", showing: "28 February 2027"))
+  tab.back()
+  expect title(tab) == "1. Sunday Loaf" and has_cards(tab, "MALT-SALT-MILK-MINT-SILT-MINK")
+  expect tab.is_disabled("Undo")
+}
+
 test "the longest records fit their cards on a phone, and the tally's mark fits beside the best" {
   tab = open_blank_tab()
   tab.resize(each(320, 390, 620), 700)

@@ -1,5 +1,5 @@
 import test_tabs { BrowserTab, css, open_tab }
-import ./playing { best, follow_hints, has_links, marked_best, tally, write }
+import ./playing { best, follow_hints, has_links, marked_best, notice, tally, write }
 
 with test_tabs
 
@@ -32,6 +32,27 @@ test "the top card of a finished tree is the original" {
   write(tab, "milt")
   expect tab.count(css(".praise")) == 1
     and tab.texts(css("[data-word=MILT] .heading")) == ["Grandmother"]
+}
+
+test "a cousin's card at the top was right all along, and nobody is Grandmother" {
+  tab = open_tab("/?cousins=COLD-CORD-WARM-BOLD-BOLT-BOAT")
+  write(tab, "word worm")
+  expect tab.texts(css(".stamp")) == ["On target"] and tab.texts(css(".recipe strong")) == ["COLD"]
+  expect tab.texts(css("[data-word=COLD] :is(.heading, .praise)"))
+    == ["Cousin Ada", "right all along!"]
+  expect tab.count(css("[data-link$=-COLD]")) == 0 and tab.count(css(".praise")) == 1
+  expect not tab.texts(css(".heading")).has("Grandmother")
+}
+
+test "a stray card leaves the tree unfinished, until it's tidied away" {
+  tab = open_tab("/")
+  write(tab, "hint hunt")
+  tab.press_in("Remove HINT", "enter")
+  write(tab, "mink silk")
+  expect verdict(tab) == "The cousins are all joined. You don’t need HUNT."
+  expect tally(tab) == "3 2 2" and marked_best(tab) == "–"
+  tab.click("Tidy up")
+  expect tab.texts(css(".stamp")) == ["On target"] and marked_best(tab) == "2 unaided"
 }
 
 test "the story has a line for each link" {
@@ -97,6 +118,19 @@ test "the same word is spare if no hint gave it" {
   expect verdict(tab) == "The cousins are all joined. You don’t need WANE. / All joined"
   tab.click("Tidy up")
   expect tally(tab) == "6 3 1" and marked_best(tab) == "6 unaided"
+}
+
+test "a gap is enough to put a smaller tree under way, on the same cousins in any order" {
+  tab = open_tab(stuffing)
+  write(tab, long_way)
+  tab.click("Hint")
+  expect notice(tab).contains("What about W_NE?")
+  write(tab, "wane")
+  expect verdict(tab) == "{under_way} / All joined" and marked_best(tab) == "6 unaided"
+  tab.visit("/?cousins=WINE-SAGE-HARE-SAND")
+  write(tab, "{long_way} wane")
+  expect verdict(tab) == "{under_way} / All joined" and not tab.is_visible("Tidy up")
+  expect marked_best(tab) == "6 with 1 hint"
 }
 
 test "while a smaller tree is under way, other cards are spare, and the × takes out any" {

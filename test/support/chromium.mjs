@@ -1,4 +1,5 @@
-// Plays the built site in a Chromium that can be killed or put to sleep, which a page test's browser can't.
+// Plays the built site in a Chromium that can be killed, put to sleep or asked for its tabs, which a page
+// test's browser can't.
 import { spawn } from "node:child_process"
 import { once } from "node:events"
 import { mkdtempSync, readFile, rmSync } from "node:fs"
@@ -40,6 +41,9 @@ const slow_disk = `if (location.search.includes("&slow")) {
     return indexedDB.open(name, version)
   }
 }`
+
+// Ctrl's bit among a click's modifiers.
+const ctrl = 2
 
 // One tab, in a browser whose profile outlasts its crashes.
 export class Browser {
@@ -101,6 +105,22 @@ export class Browser {
     const control = `${controls}.find(it => (it.ariaLabel ?? it.textContent) === "${label}")`
     await expect_soon(() => this.run(`${control} !== undefined`), true)
     await this.run(`${control}.click()`)
+  }
+
+  // A real click, since a script's can't open a tab.
+  async click_with_ctrl(selector) {
+    const element = `document.querySelector("${selector}")`
+    await expect_soon(() => this.run(`${element} !== null`), true)
+    const box = await this.run(`${element}.getBoundingClientRect().toJSON()`)
+    const click = { x: box.x + box.width / 2, y: box.y + box.height / 2, button: "left", clickCount: 1, modifiers: ctrl }
+    for (const type of ["mousePressed", "mouseReleased"]) await this.#send("Input.dispatchMouseEvent", { type, ...click })
+  }
+
+  // The addresses of all the browser's tabs on the site, sorted.
+  async addresses() {
+    const { targetInfos } = await this.#send("Target.getTargets")
+    const urls = targetInfos.filter(it => it.url.startsWith("http:")).map(it => new URL(it.url))
+    return urls.map(url => url.pathname + url.search).sort()
   }
 
   async #start(address) {
