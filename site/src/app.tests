@@ -1,5 +1,5 @@
 import test_tabs { css, open_tab }
-import ./playing { has_links, notice, tally, write }
+import ./playing { has_links, notice, saved_text, show_tree, tally, write }
 
 with test_tabs
 
@@ -69,11 +69,11 @@ test "whatever is on show, a blank field only takes the cursor when it's submitt
   tab = open_tab("/")
   write(tab, "silk")
   tab.type("Write a lost card", "cat")
-  tab.click(each("Paste it in", "Hint", "Undo", "Show the target’s tree"))
+  tab.click(each("Paste it in", "Hint", "Undo", show_tree))
   tab.type("Write a lost card", each("", "    ", "\u{3000}"))
-  (shown, saved) = (tab.screen(), tab.stored(:unsent, "recipe-card"))
+  (shown, saved) = (tab.screen(), saved_text(tab))
   tab.click("Paste it in")
-  expect tab.screen() == shown and tab.stored(:unsent, "recipe-card") == saved
+  expect tab.screen() == shown and saved_text(tab) == saved
   expect tab.is_focused("Write a lost card")
 }
 

@@ -2,13 +2,11 @@
 // first tab is opened moves it twice as far, so these tests open one first.
 import clock { FakeClock }
 import test_tabs { BrowserTab, css, open_blank_tab, open_tab, wait }
-import ./playing { best, has_cards, tally, title, write }
+import ./playing { alerts, best, has_cards, march_1, march_2, tally, title, write }
 
 with test_tabs
 
 const no_recipe = "There’s no recipe for that day, so here is today’s."
-const march_1 = "REAR-HEAR-NEWT-TEAL-PEAR"
-const march_2 = "HARE-SAWS-PAYS-OARS-BATS"
 
 fn target(tab: BrowserTab) -> Text { tab.texts(css(".tally dd"))[1] }
 
@@ -27,14 +25,14 @@ test "an address opens the daily of any date from the first to today" {
   )
   tab = open_tab("/?day={value}")
   expect title(tab) == date and has_cards(tab, cousins) and target(tab) == size
-  expect tab.count(css("[role=alert]")) == 0
+  expect alerts(tab).is_empty()
 }
 
 test "any other day opens today's, and says so" {
   value = each("2027-03-02", "2026-12-31", "2027-02-30", "soon", "", "2027-2-28", "9999-12-31")
   tab = open_tab("/?day={value}")
   expect title(tab) == "1 March 2027" and has_cards(tab, march_1)
-  expect tab.texts(css("[role=alert]")) == [no_recipe]
+  expect alerts(tab) == [no_recipe]
 }
 
 test "the plain address and one that names cousins open as they did" {

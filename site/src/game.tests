@@ -1,5 +1,8 @@
 import test_tabs { css, open_tab }
-import ./playing { best, follow_hints, has_links, notice, tally, write }
+import ./playing {
+  best, choose_recipe, follow_hints, has_links, notice, saved_text, show_tree, stamp, store_album,
+  tally, write,
+}
 
 with test_tabs
 
@@ -74,8 +77,7 @@ test "undo still brings the cards back after the open recipe is chosen again" {
   tab = open_tab(each("/", "/?cousins=malt-salt-milk-mint-silt", "/?cousins=broken"))
   write(tab, "mink pink")
   tab.click("Start over")
-  tab.click("Recipes")
-  tab.click(css("dialog li:nth-child(1) a"))
+  choose_recipe(tab, 1)
   tab.click("Undo")
   expect tally(tab) == "2 2 2"
 }
@@ -84,11 +86,11 @@ test "a tab that missed another's moves catches up, and doesn't write over them"
   tab = open_tab("/")
   write(tab, "mink")
   theirs = `{"attempts":{"MALT-SALT-MILK-MINT-SILT":{"lost":["MINK","PINK","PUNK"],"best":[]}}}`
-  tab.store(:unsent, "recipe-card", theirs, is_heard: false)
+  store_album(tab, theirs, is_heard: false)
   move = each("Paste it in", "Remove MINK", "Undo", "Start over")
   tab.type("Write a lost card", "hint")
   tab.press_in(move, "enter")
-  expect tab.stored(:unsent, "recipe-card") == theirs
+  expect saved_text(tab) == theirs
   expect notice(tab) == "Another tab has changed these cards. Have a look, and try again."
   expect tally(tab) == "3 2 2" and tab.is_disabled("Undo")
   tab.click("Paste it in")
@@ -97,11 +99,7 @@ test "a tab that missed another's moves catches up, and doesn't write over them"
 
 test "the game goes on when storage is damaged or full" {
   tab = open_tab("/")
-  if each(true, false) {
-    tab.store(:unsent, "recipe-card", "[not json")
-  } else {
-    tab.set_storage_full(true)
-  }
+  if each(true, false) { store_album(tab, "[not json") } else { tab.set_storage_full(true) }
 
   write(tab, "mink silk")
   expect tally(tab) == "2 2 1"
@@ -143,10 +141,10 @@ test "every recipe's target is the size of the tree on show, and its hints lead 
   set_time_limit(120s)
   tab = open_tab("/?cousins={recipes[each(0..recipes.size)].key}")
   cousins = tab.count(css("[data-word]"))
-  tab.click("Show the target’s tree")
+  tab.click(show_tree)
   lost = tab.count(css("[data-word]")) - cousins
   expect tab.texts(css(".tally dd"))[1] == "{lost}"
   expect tab.count(css("[data-link]")) == cousins + lost - 1
   follow_hints(tab, lost)
-  expect tally(tab) == "{lost} {lost} 1" and tab.texts(css(".stamp")) == ["On target"]
+  expect tally(tab) == "{lost} {lost} 1" and stamp(tab) == "On target"
 }

@@ -1,11 +1,12 @@
 // Which days are kept, and the streak that they make. The clock starts on 1 March 2027, at 09:00.
 import random
 import test_tabs { BrowserTab, css, open_blank_tab, open_tab, wait }
-import ./playing { follow_hints, marked_best, streak, title, write }
+import ./playing {
+  follow_hints, march_1, march_2, marked_best, saved_text, show_tree, stamp, store_album, streak,
+  title, todays_recipe, write,
+}
 
 with test_tabs
-
-const march_1 = "REAR-HEAR-NEWT-TEAL-PEAR"
 
 // These meet the targets of 1 to 4 March.
 const answers: List<Text> = [
@@ -15,12 +16,9 @@ const answers: List<Text> = [
   "rigs rids rims digs ride rams",
 ]
 
-const show_tree = "Show the target’s tree"
 const question = "This gives up today’s streak. Look anyway?"
 
 fn is_answer_shown(tab: BrowserTab) -> Bool { tab.is_visible("Back to my tree") }
-
-fn stamp(tab: BrowserTab) -> Text { tab.texts(css(".stamp")).join("") }
 
 test "the streak is the kept days in a row, up to today or yesterday" {
   set_time_limit(120s)
@@ -65,7 +63,7 @@ test "a card that's written after midnight earns a stamp, but keeps neither day"
   expect title(tab) == "1 March 2027" and stamp(tab) == "On target"
   expect streak(tab) == "Streak: 0 days"
   tab.click("Recipes")
-  tab.click(css("dialog a", showing: "Today’s recipe"))
+  tab.click(todays_recipe)
   expect title(tab) == "2 March 2027"
 }
 
@@ -89,7 +87,7 @@ test "today's cousins keep the day by any address, but only in the same order" {
 }
 
 test "tomorrow's cousins keep nothing until a move is made on the day" {
-  tab = open_tab("/?cousins=HARE-SAWS-PAYS-OARS-BATS")
+  tab = open_tab("/?cousins={march_2}")
   write(tab, answers[1])
   wait(24h)
   tab.visit("/?day=today")
@@ -111,7 +109,7 @@ test "an answer that was seen the day before, in another order, loses the day" {
 test "a move that's refused because another tab has played keeps nothing" {
   tab = open_tab("/?day=today")
   write(tab, "peat neat")
-  tab.store(:unsent, "recipe-card", `{"attempts":{}}`, is_heard: false)
+  store_album(tab, `{"attempts":{}}`, is_heard: false)
   write(tab, "peal")
   expect stamp(tab) == "" and streak(tab) == "Streak: 0 days"
 }
@@ -119,11 +117,11 @@ test "a move that's refused because another tab has played keeps nothing" {
 test "declining to look changes nothing, and once the day is kept there's no question" {
   tab = open_tab("/?day=today")
   write(tab, "peat")
-  (shown, saved) = (tab.screen(), tab.stored(:unsent, "recipe-card"))
+  (shown, saved) = (tab.screen(), saved_text(tab))
   tab.click(show_tree)
   expect tab.is_visible(question) and not is_answer_shown(tab)
   if each(true, false) { tab.click("Keep trying") } else { tab.press("escape") }
-  expect tab.screen() == shown and tab.stored(:unsent, "recipe-card") == saved
+  expect tab.screen() == shown and saved_text(tab) == saved
   write(tab, "neat peal")
   expect marked_best(tab) == "3 unaided" and streak(tab) == "Streak: 1 day"
   tab.click(show_tree)
@@ -218,7 +216,7 @@ fn Diary.take_step(edit self, tab: BrowserTab, edit rng: random.Rng) {
     }
     :open_today => {
       tab.click("Recipes")
-      tab.click(css("dialog a", showing: "Today’s recipe"))
+      tab.click(todays_recipe)
       @open = @today
     }
     :open_any_day => {

@@ -3,14 +3,16 @@ import json
 import random
 import test_tabs { BrowserTab, css, open_blank_tab, open_tab, wait }
 import time { Date }
-import ./playing { best, has_cards, marked_best, notice, streak, tally, write }
+import ./playing {
+  alerts, best, has_cards, march_2, marked_best, notice, saved_text, show_tree, stamp, store_album,
+  store_old_album, streak, tally, throw_away_leaf, unsaved, write,
+}
 import ./rules/daily
 import ./rules/progress { Attempt, Progress }
 
 with test_tabs
 
 const heading = "Loose leaves"
-const unsaved = "Your latest cards aren’t saved, and will be lost when you leave."
 
 fn play(tab: BrowserTab, key: Str, spellings: Str) {
   tab.visit("/?cousins={key}")
@@ -20,13 +22,6 @@ fn play(tab: BrowserTab, key: Str, spellings: Str) {
 fn listed(tab: BrowserTab) -> List<Text> { tab.texts(css(".leaves small")) }
 
 fn records(tab: BrowserTab) -> List<Text> { tab.texts(css(".leaves .record")) }
-
-// Opens the tin, and leaves it open.
-fn throw_away(tab: BrowserTab, cousins: Str) {
-  tab.click("Recipes")
-  tab.click("Throw away {cousins}")
-  tab.click("Throw it away")
-}
 
 test "a move makes a leaf, which shows its record with no stamp, and opens with its cards" {
   tab = open_tab("/?cousins=COLD-CORD-WARM")
@@ -69,7 +64,7 @@ test "leaves are in alphabetical order, without the recipes or the dailies, howe
 }
 
 test "tomorrow's cousins are a leaf until midnight, and then they're today's recipe" {
-  tab = open_tab("/?cousins=HARE-SAWS-PAYS-OARS-BATS")
+  tab = open_tab("/?cousins={march_2}")
   write(tab, "bars")
   tab.click("Recipes")
   expect listed(tab) == ["HARE SAWS PAYS OARS BATS"]
@@ -80,11 +75,7 @@ test "tomorrow's cousins are a leaf until midnight, and then they're today's rec
 test "an album from before the marks lists its leaves, and not an entry that can't be read" {
   attempt = `{"lost":["WORD","WORM"],"best":["WORD","WORM"]}`
   tab = open_blank_tab()
-  tab.store(
-    :local,
-    "recipe-card",
-    `{"attempts":{"COLD-CORD-WARM":` + attempt + `,"XQZT-CAT":` + attempt + "}}",
-  )
+  store_old_album(tab, `{"attempts":{"COLD-CORD-WARM":` + attempt + `,"XQZT-CAT":` + attempt + "}}")
   tab.visit("/")
   tab.click("Recipes")
   expect listed(tab) == ["COLD CORD WARM"] and records(tab) == ["2 lost cards"]
@@ -96,12 +87,11 @@ test "a leaf goes only after a yes, and the same cousins in another order keep t
   play(tab, "BOOT-BEAN-BEET", "beat boat")
   tab.visit("/")
   tab.click("Recipes")
-  (shown, saved) = (tab.screen(), tab.stored(:unsent, "recipe-card"))
+  (shown, saved) = (tab.screen(), saved_text(tab))
   tab.click("Throw away BOOT BEAN BEET")
-  expect tab.is_visible("Throw away BOOT BEAN BEET?")
-    and tab.stored(:unsent, "recipe-card") == saved
+  expect tab.is_visible("Throw away BOOT BEAN BEET?") and saved_text(tab) == saved
   if each(true, false) { tab.click("Keep it") } else { tab.press("escape") }
-  expect tab.screen() == shown and tab.stored(:unsent, "recipe-card") == saved
+  expect tab.screen() == shown and saved_text(tab) == saved
   tab.click("Throw away BOOT BEAN BEET")
   tab.click("Throw it away")
   expect tab.is_visible("The recipe tin") and not tab.is_visible(heading)
@@ -115,13 +105,13 @@ test "a leaf goes only after a yes, and the same cousins in another order keep t
 test "the open puzzle stays open on a clean page, and its next move lists it again" {
   tab = open_tab("/?cousins=BOOT-BEAN-BEET")
   write(tab, "beat boat")
-  throw_away(tab, "BOOT BEAN BEET")
+  throw_away_leaf(tab, "BOOT BEAN BEET")
   tab.click("Close")
   expect has_cards(tab, "BOOT-BEAN-BEET") and tally(tab) == "0 2 3" and marked_best(tab) == "–"
   expect tab.is_disabled("Undo")
   expect not tab.is_visible("Back to my best") and not tab.is_visible("Copy my result")
   write(tab, "mean beat boat")
-  expect best(tab) == "3" and tab.texts(css(".stamp")) == ["All joined"]
+  expect best(tab) == "3" and stamp(tab) == "All joined"
   tab.click("Recipes")
   expect listed(tab) == ["BOOT BEAN BEET"] and records(tab) == ["3 lost cards, unaided"]
 }
@@ -129,7 +119,7 @@ test "the open puzzle stays open on a clean page, and its next move lists it aga
 test "another tab that has the leaf open gets a clean page too" {
   (first, second) = (open_tab("/?cousins=COLD-CORD-WARM"), open_tab("/"))
   write(first, "word")
-  throw_away(second, "COLD CORD WARM")
+  throw_away_leaf(second, "COLD CORD WARM")
   expect has_cards(first, "COLD-CORD-WARM") and first.is_disabled("Undo")
 }
 
@@ -137,9 +127,9 @@ test "a page that was clean already has nothing to undo either, whichever tab th
   tab = open_tab("/?cousins=COLD-CORD-WARM")
   write(tab, "word worm")
   tab.click("Start over")
-  tab.click("Show the target’s tree")
+  tab.click(show_tree)
   thrower = if each(true, false) { tab } else { open_tab("/") }
-  throw_away(thrower, "COLD CORD WARM")
+  throw_away_leaf(thrower, "COLD CORD WARM")
   thrower.click("Close")
   expect tab.is_disabled("Undo") and has_cards(tab, "COLD-CORD-WARM") and best(tab) == "–"
   expect notice(tab) == "Type a word that’s one letter away from any card."
@@ -150,10 +140,10 @@ test "a tab that missed the throwing away can't bring the cards back" {
   write(tab, "word worm")
   tab.click(each("Undo", "Start over"))
   theirs = `{"attempts":{}}`
-  tab.store(:unsent, "recipe-card", theirs, is_heard: false)
+  store_album(tab, theirs, is_heard: false)
   tab.type("Write a lost card", "bold")
   tab.click(each("Undo", "Back to my best", "Paste it in"))
-  expect tab.stored(:unsent, "recipe-card") == theirs
+  expect saved_text(tab) == theirs
   expect notice(tab) == "Another tab has changed these cards. Have a look, and try again."
   expect tab.is_disabled("Undo") and has_cards(tab, "COLD-CORD-WARM") and best(tab) == "–"
   tab.click("Paste it in")
@@ -164,7 +154,7 @@ test "a tab that finds out by asking for a hint shows the hint, with nothing to 
   tab = open_tab("/?cousins=COLD-CORD-WARM")
   write(tab, "word")
   tab.click("Start over")
-  tab.store(:unsent, "recipe-card", `{"attempts":{}}`, is_heard: false)
+  store_album(tab, `{"attempts":{}}`, is_heard: false)
   tab.click("Hint")
   expect tab.is_disabled("Undo") and notice(tab).starts_with("Look again")
 }
@@ -173,7 +163,7 @@ test "throwing a leaf away leaves the open puzzle's moves to be undone" {
   tab = open_blank_tab()
   play(tab, "COLD-CORD-WARM", "word")
   play(tab, "COLD-WARM-CORD", "word worm")
-  throw_away(tab, "COLD CORD WARM")
+  throw_away_leaf(tab, "COLD CORD WARM")
   expect listed(tab) == ["COLD WARM CORD"]
   tab.click("Close")
   tab.click("Undo")
@@ -184,8 +174,8 @@ test "a tab that missed another's moves doesn't write over them as it throws a l
   tab = open_tab("/?cousins=COLD-CORD-WARM")
   write(tab, "word")
   theirs = `{"attempts":{"COLD-CORD-WARM":{"lost":["WORD"]},"FISH-CAKE-SOUP":{"lost":["DISH"]}}}`
-  tab.store(:unsent, "recipe-card", theirs, is_heard: false)
-  throw_away(tab, "COLD CORD WARM")
+  store_album(tab, theirs, is_heard: false)
+  throw_away_leaf(tab, "COLD CORD WARM")
   tab.visit("/?cousins=FISH-CAKE-SOUP")
   tab.click("Recipes")
   expect listed(tab) == ["FISH CAKE SOUP"] and has_cards(tab, "FISH-CAKE-SOUP-DISH")
@@ -195,8 +185,8 @@ test "throwing away that can't be saved is warned of, and is saved with the next
   tab = open_tab("/?cousins=COLD-CORD-WARM")
   write(tab, "word")
   tab.set_storage_full(true)
-  throw_away(tab, "COLD CORD WARM")
-  expect not tab.is_visible(heading) and tab.texts(css("[role=alert]")) == [unsaved, unsaved]
+  throw_away_leaf(tab, "COLD CORD WARM")
+  expect not tab.is_visible(heading) and alerts(tab) == [unsaved, unsaved]
   tab.set_storage_full(false)
   tab.click(css("dialog a", showing: "1. Sunday Loaf"))
   write(tab, "mink")
@@ -207,10 +197,10 @@ test "throwing away that can't be saved is warned of, and is saved with the next
 }
 
 test "throwing away doesn't take back an answer that was seen, so it can't win back a day" {
-  tab = open_tab("/?cousins=HARE-SAWS-PAYS-OARS-BATS")
-  tab.click("Show the target’s tree")
+  tab = open_tab("/?cousins={march_2}")
+  tab.click(show_tree)
   write(tab, "bars")
-  throw_away(tab, "HARE SAWS PAYS OARS BATS")
+  throw_away_leaf(tab, "HARE SAWS PAYS OARS BATS")
   wait(24h)
   tab.visit("/?day=today")
   write(tab, "bars bays bare says")
@@ -218,27 +208,27 @@ test "throwing away doesn't take back an answer that was seen, so it can't win b
 }
 
 test "a yes holds for the leaf that was asked about, whatever has changed since" {
-  tab = open_tab("/?cousins=HARE-SAWS-PAYS-OARS-BATS")
+  tab = open_tab("/?cousins={march_2}")
   write(tab, "bars")
   tab.click("Recipes")
   tab.click("Throw away HARE SAWS PAYS OARS BATS")
   other = open_blank_tab()
   play(other, "BOOT-BEAN-BEET", "beat")
   match each(0..3) {
-    0 => play(other, "HARE-SAWS-PAYS-OARS-BATS", "bays")
-    1 => throw_away(other, "HARE SAWS PAYS OARS BATS")
+    0 => play(other, march_2, "bays")
+    1 => throw_away_leaf(other, "HARE SAWS PAYS OARS BATS")
     else => wait(24h)
   }
 
   tab.click("Throw it away")
-  expect listed(tab) == ["BOOT BEAN BEET"] and has_cards(tab, "HARE-SAWS-PAYS-OARS-BATS")
+  expect listed(tab) == ["BOOT BEAN BEET"] and has_cards(tab, march_2)
 }
 
 // Opens the tin on an album in which each of these puzzles has been begun.
 fn tin_with(tab: BrowserTab, keys: [Text]) {
   album = Progress { attempts: Map.of(keys, key => (key, Attempt {})) }
   tab.visit("/")
-  tab.store(:unsent, "recipe-card", json.encode(album))
+  store_album(tab, json.encode(album))
   tab.reload()
   tab.click("Recipes")
 }
@@ -361,9 +351,11 @@ fn Model.take_step(edit self, tab: BrowserTab, mover: Int, edit rng: random.Rng)
       @players[mover] = Player { open: chosen }
     }
     :throw_away | :decline => if chosen > 0 and @album[chosen].is_played {
-      tab.click("Recipes")
-      tab.click("Throw away {cousins}")
-      tab.click(if step is :decline { "Keep it" } else { "Throw it away" })
+      throw_away_leaf(
+        tab,
+        cousins,
+        answer: if step is :decline { "Keep it" } else { "Throw it away" },
+      )
       tab.click("Close")
       if step is :decline { return }
       @album[chosen] = Leaf {}

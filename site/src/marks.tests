@@ -1,10 +1,10 @@
 // What a best says about the help that was taken to reach it.
 import test_tabs { BrowserTab, css, open_blank_tab, open_tab }
-import ./playing { marked_best, notice, tally, write }
+import ./playing {
+  marked_best, notice, saved_text, show_tree, stamp, store_album, store_old_album, tally, write,
+}
 
 with test_tabs
-
-const show_tree = "Show the target’s tree"
 
 fn first_record(tab: BrowserTab) -> Text {
   tab.click("Recipes")
@@ -24,7 +24,7 @@ test "a gap and its word are one hint, and a hint that points to no word is none
   expect notice(tab) == "No everyday word would make this tree any smaller."
   tab.click("Start over")
   write(tab, "milt")
-  expect marked_best(tab) == "1 with 1 hint" and tab.texts(css(".stamp")) == ["Target beaten"]
+  expect marked_best(tab) == "1 with 1 hint" and stamp(tab) == "Target beaten"
 }
 
 test "each word that's pointed to counts once, whatever is undone" {
@@ -88,7 +88,7 @@ test "help in another tab leaves this one's Undo and hint alone" {
 fn miss(tab: BrowserTab, play: fn(BrowserTab)) {
   other = open_tab("/", browser: "other")
   play(other)
-  tab.store(:unsent, "recipe-card", other.stored(:unsent, "recipe-card"), is_heard: false)
+  store_album(tab, saved_text(other), is_heard: false)
 }
 
 test "help counts even in a tab that was frozen while it was taken" {
@@ -116,7 +116,7 @@ test "a tab that missed another's moves gives help on the newer cards, and keeps
 test "a best that was saved before there were marks has none, until it's beaten" {
   tab = open_blank_tab()
   album = `{"attempts":{"MALT-SALT-MILK-MINT-SILT":{"lost":["MINK"],"best":["MINK","SILK"]}}}`
-  tab.store(:local, "recipe-card", album)
+  store_old_album(tab, album)
   tab.visit("/")
   expect tally(tab) == "1 2 2" and marked_best(tab) == "2"
   tab.click("Hint")

@@ -1,6 +1,9 @@
 // Albums that were saved in `:local`, before saves outlasted a crash.
 import test_tabs { BrowserTab, css, open_blank_tab, open_tab }
-import ./playing { marked_best, streak, tally, write }
+import ./playing {
+  alerts, marked_best, old_saved_text, store_album, store_old_album, streak, tally, throw_away_leaf,
+  unreadable, write,
+}
 
 with test_tabs
 
@@ -12,8 +15,6 @@ const album = `{"attempts":{`
   + `"mark":{"hinted":[],"has_seen_answer":true}}},`
   + `"help":{"COLD-CORD-WARM":{"hinted":[],"has_seen_answer":true}},"kept_days":["2027-03-01"]}`
 
-fn alerts(tab: BrowserTab) -> List<Text> { tab.texts(css("[role=alert]")) }
-
 fn expect_whole_album(tab: BrowserTab) {
   tab.visit("/?day=today")
   expect tally(tab) == "3 3 1" and marked_best(tab) == "3 unaided"
@@ -24,15 +25,13 @@ fn expect_whole_album(tab: BrowserTab) {
 
 test "an earlier release's album opens whole, even with no room to move it, and plays on" {
   tab = open_blank_tab()
-  tab.store(:local, "recipe-card", album)
+  store_old_album(tab, album)
   tab.set_storage_full(each(true, false))
   expect_whole_album(tab)
   tab.visit("/")
   tab.set_storage_full(false)
   write(tab, "mink")
-  tab.click("Recipes")
-  tab.click("Throw away COLD CORD WARM")
-  tab.click("Throw it away")
+  throw_away_leaf(tab, "COLD CORD WARM")
   tab.reload()
   expect tally(tab) == "1 2 2" and alerts(tab).is_empty()
   tab.click("Recipes")
@@ -42,25 +41,25 @@ test "an earlier release's album opens whole, even with no room to move it, and 
 
 test "an earlier release's album is made to outlast a crash as soon as it's shown" {
   tab = open_blank_tab()
-  tab.store(:local, "recipe-card", album)
+  store_old_album(tab, album)
   tab.visit("/")
-  tab.store(:local, "recipe-card", none)
+  store_old_album(tab, none)
   expect_whole_album(tab)
 }
 
 test "an earlier release's album doesn't stand in for a later one that's damaged" {
   tab = open_tab("/")
-  tab.store(:local, "recipe-card", album)
-  tab.store(:unsent, "recipe-card", "[not json")
+  store_old_album(tab, album)
+  store_album(tab, "[not json")
   tab.visit("/?day=today")
   expect tally(tab) == "0 3 3"
-  expect alerts(tab) == ["Your saved album couldn’t be read, so this one starts empty."]
+  expect alerts(tab) == [unreadable]
 }
 
 test "the earlier release keeps its album, with a field that its open tabs won't write over" {
   tab = open_blank_tab()
-  tab.store(:local, "recipe-card", album)
+  store_old_album(tab, album)
   tab.visit("/")
   write(tab, "mink")
-  expect tab.stored(:local, "recipe-card") == album[..album.size - 1] + `,"edition":""}`
+  expect old_saved_text(tab) == album[..album.size - 1] + `,"edition":""}`
 }

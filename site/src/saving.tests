@@ -1,26 +1,19 @@
 // What the page says when the browser's storage lets it down.
 import json
 import random
-import test_tabs { BrowserTab, TabStorageArea, css, open_tab }
-import ./playing { best, marked_best, streak, tally, write }
+import test_tabs { BrowserTab, css, open_tab }
+import ./playing {
+  alerts, best, choose_recipe, is_drawn, marked_best, saved_text, show_tree, store_album,
+  store_old_album, streak, tally, throw_away_leaf, unreadable, unsaved, write,
+}
 import ./rules/progress { Progress }
 import ./rules/recipes { recipes }
 
 with test_tabs
 
-const unsaved = "Your latest cards aren’t saved, and will be lost when you leave."
-const unreadable = "Your saved album couldn’t be read, so this one starts empty."
-
-fn saved_text(tab: BrowserTab) -> Text? { tab.stored(:unsent, "recipe-card") }
-
 fn cut_save_short(tab: BrowserTab, by: Int) {
   text = saved_text(tab) else panic("a move has been saved")
-  tab.store(:unsent, "recipe-card", text[..text.size - by])
-}
-
-fn choose_recipe(tab: BrowserTab, number: Int) {
-  tab.click("Recipes")
-  tab.click(css("dialog li:nth-child({number}) a"))
+  store_album(tab, text[..text.size - by])
 }
 
 test "a failed save is warned of on every puzzle, until a save succeeds" {
@@ -80,7 +73,7 @@ test "however a save is damaged, the message outlasts everything but a save that
     each("null", "[]", `{"attempts":[]}`),
   )
   tab = open_tab("/")
-  tab.store(each(TabStorageArea.unsent, :local), "recipe-card", damaged)
+  if each(true, false) { store_album(tab, damaged) } else { store_old_album(tab, damaged) }
   tab.visit("/")
   expect tally(tab) == "0 2 3" and tab.is_visible(unreadable) and not tab.is_visible(unsaved)
   write(tab, "zzzz")
@@ -97,7 +90,7 @@ test "however a save is damaged, the message outlasts everything but a save that
 
 test "if the save is damaged while the page is open, its cards are unsaved until the next move" {
   tab = open_tab("/")
-  tab.store(:unsent, "recipe-card", each(none, some("[not json")))
+  store_album(tab, each(none, some("[not json")))
   tab.visit("/")
   write(tab, "mink")
   cut_save_short(tab, 3)
@@ -110,7 +103,7 @@ test "if the save is damaged while the page is open, its cards are unsaved until
 
 test "help takes a damaged save's place, as a move does" {
   tab = open_tab("/")
-  tab.store(:unsent, "recipe-card", "[not json")
+  store_album(tab, "[not json")
   tab.visit("/")
   tab.click("Hint")
   expect not tab.is_visible(unreadable) and not tab.is_visible(unsaved)
@@ -123,15 +116,14 @@ test "help that's taken after the save is damaged under an open page saves its c
   tab = open_tab("/")
   write(tab, "mink")
   cut_save_short(tab, 3)
-  tab.click(each("Hint", "Show the target’s tree"))
+  tab.click(each("Hint", show_tree))
   expect not tab.is_visible(unsaved)
   tab.reload()
   expect tally(tab) == "1 2 2"
 }
 
 test "help that can't be saved is warned of, still counts, and is saved with the next move" {
-  (help, mark) =
-    each(("Hint", "with 1 hint"), ("Show the target’s tree", "after seeing the answer"))
+  (help, mark) = each(("Hint", "with 1 hint"), (show_tree, "after seeing the answer"))
   tab = open_tab("/")
   tab.set_storage_full(true)
   tab.click(help)
@@ -149,7 +141,7 @@ test "a tab that can't save because another has still counts the other's help" {
   first.set_storage_full(true)
   write(first, "mink")
   first.set_storage_full(false)
-  open_tab("/").click("Show the target’s tree")
+  open_tab("/").click(show_tree)
   theirs = saved_text(first)
   write(first, "silk")
   expect marked_best(first) == "2 after seeing the answer"
@@ -158,8 +150,6 @@ test "a tab that can't save because another has still counts the other's help" {
 
 // Each of these is a slip from a cousin, in the first recipe and in the second.
 const vocabularies: List<List<Text>> = [["MINK", "SILK", "HINT"], ["BEAT", "BOAT", "FEET"]]
-
-fn is_drawn(tab: BrowserTab, word: Str) -> Bool { tab.count(css("[data-word={word}]")) == 1 }
 
 fn write_or_remove(tab: BrowserTab, recipe: Int, edit rng: random.Rng) {
   word = rng.choice(vocabularies[recipe]) else panic("there are words")
@@ -269,7 +259,7 @@ test "however a save is damaged, a move in one tab takes nothing from another ta
     (tab, other, key) = (tabs[mover], tabs[1 - mover], recipes[1 - mover].key)
     (shown, stored) = (cards_and_best(other), stored_album(tab))
     match rng.below(8) {
-      0 | 1 => tab.store(:unsent, "recipe-card", "[not json", is_heard: rng.below(2) == 0)
+      0 | 1 => store_album(tab, "[not json", is_heard: rng.below(2) == 0)
       2 => tab.reload()
       3 => tab.click("Hint")
       else => {
@@ -291,10 +281,10 @@ test "a tab that missed both the damage and the other's move keeps its album too
   tab = open_tab("/?day=today")
   write(tab, "peat neat")
   other = open_tab("/", browser: "other")
-  other.store(:unsent, "recipe-card", "[not json")
+  store_album(other, "[not json")
   other.visit("/?cousins=PEAR-REAR-HEAR-NEWT-TEAL")
   other.click("Hint")
-  tab.store(:unsent, "recipe-card", saved_text(other), is_heard: false)
+  store_album(tab, saved_text(other), is_heard: false)
   write(tab, "peal")
   expect marked_best(tab) == "3 with 1 hint" and tab.is_visible(unsaved)
   expect saved_text(tab) == saved_text(other)
@@ -306,10 +296,8 @@ test "a tab that's cut off by damage can throw a leaf away, and erases nothing" 
   cut_save_short(first, 3)
   write(open_tab("/"), "mink")
   theirs = saved_text(first)
-  for button in ["Recipes", "Throw away COLD CORD WARM", "Throw it away", "Close"] {
-    first.click(button)
-  }
-
+  throw_away_leaf(first, "COLD CORD WARM")
+  first.click("Close")
   expect tally(first) == "0 2 2" and first.is_visible(unsaved) and saved_text(first) == theirs
 }
 
@@ -319,9 +307,7 @@ test "tabs go on sharing an album that one of them has saved again, whole" {
   cut_save_short(first, 3)
   third = open_tab("/")
   write(second, "silk")
-  for tab in [first, second, third] {
-    expect tally(tab) == "2 2 1" and tab.count(css("[role=alert]")) == 0
-  }
+  for tab in [first, second, third] { expect tally(tab) == "2 2 1" and alerts(tab).is_empty() }
 
   first.click("Start over")
   expect tally(second) == "0 2 3" and tally(third) == "0 2 3"

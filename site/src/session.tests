@@ -1,8 +1,8 @@
 // Plays random sessions on the page, and after each step compares all that it shows with a plain
-// list of words. No claim covers game.stet or the views, so this is what ties them to the rules.
+// list of words. No claim says what the page hands to the rules or draws, so this checks both.
 import random
 import test_tabs { BrowserTab, css, open_tab }
-import ./playing { marked_best, notice, tally, write }
+import ./playing { choose_recipe, is_drawn, marked_best, notice, show_tree, stamp, tally, write }
 import ./rules/helpers { list }
 import ./rules/model { are_neighbors, smallest_by_trying }
 import ./rules/words { Word }
@@ -119,7 +119,7 @@ fn take_step(tab: BrowserTab, edit model: Model, edit rng: random.Rng) {
 
       // Any of the smallest sets of cards may be the one that stays.
       tab.click("Tidy up")
-      model.play(model.lost.filter(word => is_drawn(tab, word)))
+      model.play(model.lost.filter(word => is_drawn(tab, word.text)))
       expect model.lost.size == fewest and model.is_finished()
     }
     :back_to_best => {
@@ -131,7 +131,7 @@ fn take_step(tab: BrowserTab, edit model: Model, edit rng: random.Rng) {
       model.play(cards)
     }
     :show_target => {
-      tab.click("Show the target’s tree")
+      tab.click(show_tree)
       expect_drawn(tab, cousins + list("MINK SILK"))
       tab.click("Back to my tree")
       model.has_seen_answer = true
@@ -146,10 +146,7 @@ fn take_step(tab: BrowserTab, edit model: Model, edit rng: random.Rng) {
       tab.reload()
       model.earlier.clear()
     }
-    :go_to_same_puzzle => {
-      tab.click("Recipes")
-      tab.click(css("dialog li:nth-child(1) a"))
-    }
+    :go_to_same_puzzle => choose_recipe(tab, 1)
     :write_in_other_tab => {
       word = rng.choice(vocabulary) else panic("there are words")
       other = open_tab("/")
@@ -167,14 +164,12 @@ fn take_step(tab: BrowserTab, edit model: Model, edit rng: random.Rng) {
   }
 }
 
-fn is_drawn(tab: BrowserTab, word: Word) -> Bool { tab.count(css("[data-word={word.text}]")) == 1 }
-
 fn has_line(tab: BrowserTab, a: Word, b: Word) -> Bool {
   tab.count(css("[data-link={a.text}-{b.text}], [data-link={b.text}-{a.text}]")) > 0
 }
 
 fn expect_drawn(tab: BrowserTab, cards: [Word]) {
-  expect tab.count(css("[data-word]")) == cards.size and cards.all(card => is_drawn(tab, card))
+  expect tab.count(css("[data-word]")) == cards.size and cards.all(card => is_drawn(tab, card.text))
 
   // It takes all of this many lines to join the groups, so none makes a loop or skips a slip.
   groups = count_groups(cards, are_neighbors)
@@ -188,7 +183,7 @@ fn expect_shown(tab: BrowserTab, model: Model) {
   expect tally(tab) == "{model.lost.size} {target} {count_groups(model.cards(), are_neighbors)}"
   expect marked_best(tab) == (model.best.map(cards => "{cards.size} {model.mark}") else "–")
   expect tab.is_disabled("Undo") == model.earlier.is_empty()
-  stamp = if not model.is_finished() {
+  standing = if not model.is_finished() {
     ""
   } else if model.lost.size == target {
     "On target"
@@ -198,7 +193,7 @@ fn expect_shown(tab: BrowserTab, model: Model) {
     "All joined"
   }
 
-  expect tab.texts(css(".stamp")).join("") == stamp
+  expect stamp(tab) == standing
 }
 
 test "the album, the tally, the stamp, the best and its mark follow a plain list of words" {

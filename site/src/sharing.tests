@@ -1,5 +1,5 @@
 import test_tabs { BrowserTab, css, open_blank_tab, open_tab, wait }
-import ./playing { write }
+import ./playing { show_tree, store_old_album, write }
 
 with test_tabs
 
@@ -25,7 +25,7 @@ test "a daily's result has its own date in the address, even after midnight" {
 test "the result is about the best, whatever is on the page, and an old best has no mark" {
   tab = open_blank_tab()
   album = `{"attempts":{"MALT-SALT-MILK-MINT-SILT":{"lost":[],"best":["MINK","SILK"]}}}`
-  tab.store(:local, "recipe-card", album)
+  store_old_album(tab, album)
   tab.visit("/")
   address = "https://page.test/?cousins=MALT-SALT-MILK-MINT-SILT"
   expect copy_from(tab)
@@ -38,7 +38,7 @@ test "the result is about the best, whatever is on the page, and an old best has
 
 test "a family of one's own is copied with its cousins, and nothing else from the address" {
   tab = open_tab("/?from=ada&cousins=bake,care,coke#top")
-  tab.click("Show the target’s tree")
+  tab.click(show_tree)
   write(tab, "cake")
   expect copy_from(tab) == [
     "Grandmother’s Recipe Card, A Loose Leaf: 1 lost card, target 1, after seeing the answer.",

@@ -1,6 +1,8 @@
 import clock { FakeClock }
 import test_tabs { css, open_blank_tab, open_tab, wait }
-import ./playing { best, has_cards, notice, tally, title, write }
+import ./playing {
+  alerts, best, has_cards, march_2, notice, show_tree, tally, title, todays_recipe, write,
+}
 
 with test_tabs
 
@@ -8,7 +10,7 @@ test "each recipe keeps its own cards, and nothing carries over to the next" {
   tab = open_tab("/")
   write(tab, "mink silk")
   tab.type("Write a lost card", "mi")
-  tab.click("Show the target’s tree")
+  tab.click(show_tree)
   tab.click("Next recipe")
   expect tab.address() == "/?cousins=BEET-BEAN-BOOT" and tab.is_visible("2. Winter Soup")
   expect tally(tab) == "0 2 3" and best(tab) == "–" and tab.count(css("[data-word]")) == 3
@@ -87,8 +89,6 @@ test "a surprise deals five new cousins" {
   expect tab.is_visible("A Loose Leaf") and tab.count(css("[data-word]")) == 5
 }
 
-const todays_recipe = css("dialog a", showing: "Today’s recipe")
-
 test "the tin begins with today's recipe and the six days before it, each with its record" {
   tab = open_tab("/")
   tab.click("Recipes")
@@ -138,7 +138,7 @@ test "after midnight, today's recipe is the new day's with no reload, even in a 
   expect tab.texts(css("nav [aria-current] strong")) == ["1 March 2027"]
   tab.click(todays_recipe)
   expect title(tab) == "2 March 2027" and tally(tab) == "0 4 5"
-  expect tab.count(css("[role=alert]")) == 0
+  expect alerts(tab).is_empty()
 }
 
 test "undo still works after the open daily is chosen again, before midnight or after" {
@@ -166,7 +166,7 @@ test "the longest records fit their cards on a phone, and the tally's mark fits 
   tab.resize(each(320, 390, 620), 700)
   wait(72h)
   tab.visit("/?day=2027-03-03")
-  tab.click("Show the target’s tree")
+  tab.click(show_tree)
   write(tab, "lats laps lams")
   (score, mark) = (tab.bounding_boxes(css(".tally dd"))[3], tab.bounding_box(css(".tally .mark")))
   expect mark.x >= score.x + score.width and not tab.overflows_horizontally(css("html"))
@@ -180,9 +180,9 @@ test "the longest records fit their cards on a phone, and the tally's mark fits 
 test "a past day opens, even if the address named it before it had come" {
   tab = open_tab("/?day=2027-03-02")
   wait(48h)
-  expect title(tab) == "1 March 2027" and tab.count(css("[role=alert]")) == 1
+  expect title(tab) == "1 March 2027" and alerts(tab).size == 1
   tab.click("Recipes")
   tab.click(css("dialog a", showing: "2 March 2027"))
-  expect title(tab) == "2 March 2027" and has_cards(tab, "HARE-SAWS-PAYS-OARS-BATS")
-  expect tally(tab) == "0 4 5" and tab.count(css("[role=alert]")) == 0
+  expect title(tab) == "2 March 2027" and has_cards(tab, march_2)
+  expect tally(tab) == "0 4 5" and alerts(tab).is_empty()
 }

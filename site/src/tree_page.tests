@@ -1,6 +1,6 @@
 import random
 import test_tabs { BoundingBox, BrowserTab, css, open_tab, wait }
-import ./playing { tally, write }
+import ./playing { show_tree, tally, write }
 
 with test_tabs
 
@@ -8,7 +8,7 @@ test "the widest target tree fits a phone, a tablet and a laptop" {
   (width, height) = each((360, 740), (820, 1100), (1024, 700), (1366, 700))
   tab = open_tab("/?cousins=PLUM-CRAB-FOAM-PEEL-SEED-SLUG")
   tab.resize(width, height)
-  tab.click("Show the target’s tree")
+  tab.click(show_tree)
   expect tab.count(css("[data-word]")) == 16 and not tab.overflows_horizontally(css("html"))
 }
 

@@ -1,5 +1,7 @@
 import test_tabs { BrowserTab, css, open_tab }
-import ./playing { best, follow_hints, has_links, marked_best, notice, tally, write }
+import ./playing {
+  best, follow_hints, has_links, is_drawn, marked_best, notice, show_tree, stamp, tally, write,
+}
 
 with test_tabs
 
@@ -37,7 +39,7 @@ test "the top card of a finished tree is the original" {
 test "a cousin's card at the top was right all along, and nobody is Grandmother" {
   tab = open_tab("/?cousins=COLD-CORD-WARM-BOLD-BOLT-BOAT")
   write(tab, "word worm")
-  expect tab.texts(css(".stamp")) == ["On target"] and tab.texts(css(".recipe strong")) == ["COLD"]
+  expect stamp(tab) == "On target" and tab.texts(css(".recipe strong")) == ["COLD"]
   expect tab.texts(css("[data-word=COLD] :is(.heading, .praise)"))
     == ["Cousin Ada", "right all along!"]
   expect tab.count(css("[data-link$=-COLD]")) == 0 and tab.count(css(".praise")) == 1
@@ -52,7 +54,7 @@ test "a stray card leaves the tree unfinished, until it's tidied away" {
   expect verdict(tab) == "The cousins are all joined. You don’t need HUNT."
   expect tally(tab) == "3 2 2" and marked_best(tab) == "–"
   tab.click("Tidy up")
-  expect tab.texts(css(".stamp")) == ["On target"] and marked_best(tab) == "2 unaided"
+  expect stamp(tab) == "On target" and marked_best(tab) == "2 unaided"
 }
 
 test "the story has a line for each link" {
@@ -69,7 +71,7 @@ test "the story has a line for each link" {
 test "the target's tree can be shown, and leaves the player's cards alone" {
   tab = open_tab("/")
   write(tab, "hint")
-  tab.click("Show the target’s tree")
+  tab.click(show_tree)
   expect tab.is_visible("One way to do it with 2 lost cards")
   expect has_links(tab, "SILK-MILK MILK-MINK MINK-MINT SILK-SILT SILT-SALT SALT-MALT")
   expect tab.count(css(".remove, .stamp")) == 0 and tally(tab) == "1 2 3" and best(tab) == "–"
@@ -98,7 +100,7 @@ test "a hinted word isn't called spare, and the hints and Tidy up lead to the ta
   write(tab, long_way)
   follow_hints(tab, 1)
   for _ in 0..2 {
-    expect tab.count(css("[data-word=WANE]")) == 1 and verdict(tab) == "{under_way} / All joined"
+    expect is_drawn(tab, "WANE") and verdict(tab) == "{under_way} / All joined"
     tab.reload()
   }
 
@@ -140,7 +142,7 @@ test "while a smaller tree is under way, other cards are spare, and the × takes
   write(tab, "pine")
   expect verdict(tab) == "The cousins are all joined. You don’t need PINE. {under_way} / All joined"
   tab.click("Tidy up")
-  expect tally(tab) == "7 3 1" and tab.count(css("[data-word=WANE]")) == 1
+  expect tally(tab) == "7 3 1" and is_drawn(tab, "WANE")
   tab.press_in("Remove WANE", "enter")
   expect tally(tab) == "6 3 1" and not verdict(tab).contains(under_way)
 }
