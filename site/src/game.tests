@@ -97,14 +97,6 @@ test "a tab that missed another's moves catches up, and doesn't write over them"
   expect tally(tab) == "4 2 2"
 }
 
-test "the game goes on when storage is damaged or full" {
-  tab = open_tab("/")
-  if each(true, false) { store_album(tab, "[not json") } else { tab.set_storage_full(true) }
-
-  write(tab, "mink silk")
-  expect tally(tab) == "2 2 1"
-}
-
 test "a hint gives a gap first and then the word, and starts afresh after a move" {
   tab = open_tab("/")
   write(tab, "silk")
@@ -118,23 +110,6 @@ test "a hint gives a gap first and then the word, and starts afresh after a move
   tab.click("Undo")
   tab.click("Hint")
   expect notice(tab).contains("MI_K")
-}
-
-test "spare cards count until they're tidied away" {
-  tab = open_tab("/")
-  write(tab, "mink pink")
-  expect not tab.is_visible("Tidy up")
-  write(tab, "silk")
-  expect tab.texts(css(".verdict p")) == ["The cousins are all joined. You don’t need PINK."]
-  write(tab, "hint")
-  expect tab.texts(css(".verdict p"))
-    == ["The cousins are all joined. You don’t need PINK and HINT."]
-  expect tally(tab) == "4 2 1" and best(tab) == "3"
-  tab.click("Hint")
-  expect notice(tab) == "You have every card that you need, and some to spare."
-  tab.click("Tidy up")
-  expect notice(tab) == "Tidied away: PINK and HINT."
-  expect tally(tab) == "2 2 1" and best(tab) == "2" and not tab.is_visible("Tidy up")
 }
 
 test "every recipe's target is the size of the tree on show, and its hints lead there" {

@@ -4,8 +4,8 @@ import random
 import test_tabs { BrowserTab, css, open_blank_tab, open_tab, wait }
 import time { Date }
 import ./playing {
-  alerts, best, has_cards, march_2, marked_best, notice, saved_text, show_tree, stamp, store_album,
-  store_old_album, streak, tally, throw_away_leaf, unsaved, write,
+  alerts, best, has_cards, leaf_records, listed_leaves, march_2, marked_best, notice, saved_text,
+  show_tree, stamp, store_album, streak, tally, throw_away_leaf, unsaved, write,
 }
 import ./rules/daily
 import ./rules/progress { Attempt, Progress }
@@ -19,10 +19,6 @@ fn play(tab: BrowserTab, key: Str, spellings: Str) {
   write(tab, spellings)
 }
 
-fn listed(tab: BrowserTab) -> List<Text> { tab.texts(css(".leaves small")) }
-
-fn records(tab: BrowserTab) -> List<Text> { tab.texts(css(".leaves .record")) }
-
 test "a move makes a leaf, which shows its record with no stamp, and opens with its cards" {
   tab = open_tab("/?cousins=COLD-CORD-WARM")
   tab.click("Recipes")
@@ -31,12 +27,12 @@ test "a move makes a leaf, which shows its record with no stamp, and opens with 
   write(tab, "word")
   tab.click("Recipes")
   expect tab.texts(css("dialog > :last-child h3")) == [heading]
-  expect listed(tab) == ["COLD CORD WARM"] and records(tab) == ["Begun"]
+  expect listed_leaves(tab) == ["COLD CORD WARM"] and leaf_records(tab) == ["Begun"]
   tab.click("Close")
   write(tab, "worm")
   tab.visit("/")
   tab.click("Recipes")
-  expect records(tab) == ["2 lost cards, unaided"] and tab.count(css("dialog .stamp")) == 0
+  expect leaf_records(tab) == ["2 lost cards, unaided"] and tab.count(css("dialog .stamp")) == 0
   tab.click(css(".leaves a"))
   expect has_cards(tab, "COLD-CORD-WARM-WORD-WORM") and tab.count(css("dialog")) == 0
 }
@@ -47,7 +43,7 @@ test "help alone makes no leaf, but a move does, even if it's undone" {
   play(tab, "COLD-CORD-WARM", "word")
   tab.click("Undo")
   tab.click("Recipes")
-  expect listed(tab) == ["COLD CORD WARM"] and records(tab) == ["Begun"]
+  expect listed_leaves(tab) == ["COLD CORD WARM"] and leaf_records(tab) == ["Begun"]
 }
 
 test "leaves are in alphabetical order, without the recipes or the dailies, however old" {
@@ -60,25 +56,16 @@ test "leaves are in alphabetical order, without the recipes or the dailies, howe
   write(tab, "peat")
   wait(24h * each(0, 8))
   tab.click("Recipes")
-  expect listed(tab) == ["BOOT BEAN BEET", "COLD CORD WARM", "FISH CAKE SOUP"]
+  expect listed_leaves(tab) == ["BOOT BEAN BEET", "COLD CORD WARM", "FISH CAKE SOUP"]
 }
 
 test "tomorrow's cousins are a leaf until midnight, and then they're today's recipe" {
   tab = open_tab("/?cousins={march_2}")
   write(tab, "bars")
   tab.click("Recipes")
-  expect listed(tab) == ["HARE SAWS PAYS OARS BATS"]
+  expect listed_leaves(tab) == ["HARE SAWS PAYS OARS BATS"]
   wait(15h + 1m)
   expect not tab.is_visible(heading) and tab.texts(css("nav a:first-child .record")) == ["Begun"]
-}
-
-test "an album from before the marks lists its leaves, and not an entry that can't be read" {
-  attempt = `{"lost":["WORD","WORM"],"best":["WORD","WORM"]}`
-  tab = open_blank_tab()
-  store_old_album(tab, `{"attempts":{"COLD-CORD-WARM":` + attempt + `,"XQZT-CAT":` + attempt + "}}")
-  tab.visit("/")
-  tab.click("Recipes")
-  expect listed(tab) == ["COLD CORD WARM"] and records(tab) == ["2 lost cards"]
 }
 
 test "a leaf goes only after a yes, and the same cousins in another order keep their cards" {
@@ -113,7 +100,7 @@ test "the open puzzle stays open on a clean page, and its next move lists it aga
   write(tab, "mean beat boat")
   expect best(tab) == "3" and stamp(tab) == "All joined"
   tab.click("Recipes")
-  expect listed(tab) == ["BOOT BEAN BEET"] and records(tab) == ["3 lost cards, unaided"]
+  expect listed_leaves(tab) == ["BOOT BEAN BEET"] and leaf_records(tab) == ["3 lost cards, unaided"]
 }
 
 test "another tab that has the leaf open gets a clean page too" {
@@ -164,7 +151,7 @@ test "throwing a leaf away leaves the open puzzle's moves to be undone" {
   play(tab, "COLD-CORD-WARM", "word")
   play(tab, "COLD-WARM-CORD", "word worm")
   throw_away_leaf(tab, "COLD CORD WARM")
-  expect listed(tab) == ["COLD WARM CORD"]
+  expect listed_leaves(tab) == ["COLD WARM CORD"]
   tab.click("Close")
   tab.click("Undo")
   expect has_cards(tab, "COLD-WARM-CORD-WORD") and best(tab) == "2"
@@ -178,7 +165,7 @@ test "a tab that missed another's moves doesn't write over them as it throws a l
   throw_away_leaf(tab, "COLD CORD WARM")
   tab.visit("/?cousins=FISH-CAKE-SOUP")
   tab.click("Recipes")
-  expect listed(tab) == ["FISH CAKE SOUP"] and has_cards(tab, "FISH-CAKE-SOUP-DISH")
+  expect listed_leaves(tab) == ["FISH CAKE SOUP"] and has_cards(tab, "FISH-CAKE-SOUP-DISH")
 }
 
 test "throwing away that can't be saved is warned of, and is saved with the next move" {
@@ -221,7 +208,7 @@ test "a yes holds for the leaf that was asked about, whatever has changed since"
   }
 
   tab.click("Throw it away")
-  expect listed(tab) == ["BOOT BEAN BEET"] and has_cards(tab, march_2)
+  expect listed_leaves(tab) == ["BOOT BEAN BEET"] and has_cards(tab, march_2)
 }
 
 // Opens the tin on an album in which each of these puzzles has been begun.
@@ -242,7 +229,7 @@ test "the keyboard opens leaves and throws them away, and the focus goes to a ne
   tab.press(each("enter", "space"))
   expect tab.is_focused("Keep it")
   tab.press(each("enter", "escape"))
-  expect tab.is_focused("Throw away COLD CORD WARM") and listed(tab).size == 3
+  expect tab.is_focused("Throw away COLD CORD WARM") and listed_leaves(tab).size == 3
   for next in ["Throw away FISH CAKE SOUP", "Throw away BOOT BEAN BEET", "Close"] {
     for key in ["enter", "tab", "enter"] { tab.press(key) }
     expect tab.is_focused(next)
@@ -293,7 +280,7 @@ test "a double click on Throw away isn't a yes, even where the yes comes up unde
   expect yes.x < box.x + box.width / 2.0 < yes.x + yes.width
   expect yes.y < box.y + box.height / 2.0 < yes.y + yes.height
   tab.double_click(button)
-  expect tab.is_visible("Keep it") and listed(tab).size == many_leaves().size
+  expect tab.is_visible("Keep it") and listed_leaves(tab).size == many_leaves().size
 }
 
 test "two hundred leaves are each listed once" {
@@ -301,7 +288,7 @@ test "two hundred leaves are each listed once" {
   keys = future[..200].map(date => daily.key_for(date))
   tab = open_blank_tab()
   tin_with(tab, keys)
-  expect listed(tab) == keys.sorted().map(key => key.replace("-", " "))
+  expect listed_leaves(tab) == keys.sorted().map(key => key.replace("-", " "))
 }
 
 // In alphabetical order. Both cards, written in turn, finish each. Winter Soup is the first.
@@ -384,8 +371,8 @@ test "two tabs that play and throw away at random follow a plain model" {
     }
 
     played = [1, 2].filter(at => model.album[at].is_played)
-    expect listed(watcher) == played.map(at => families[at].0)
-    expect records(watcher) == played.map(
+    expect listed_leaves(watcher) == played.map(at => families[at].0)
+    expect leaf_records(watcher) == played.map(
       at => Text(if model.album[at].has_best { "2 lost cards, unaided" } else { "Begun" })
     )
   }

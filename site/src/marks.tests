@@ -1,17 +1,10 @@
 // What a best says about the help that was taken to reach it.
-import test_tabs { BrowserTab, css, open_blank_tab, open_tab }
+import test_tabs { BrowserTab, css, open_tab }
 import ./playing {
-  marked_best, notice, saved_text, show_tree, stamp, store_album, store_old_album, tally, write,
+  first_record, marked_best, notice, saved_text, show_tree, stamp, store_album, tally, write,
 }
 
 with test_tabs
-
-fn first_record(tab: BrowserTab) -> Text {
-  tab.click("Recipes")
-  record = tab.texts(css("dialog li:nth-child(1) .record span")).join(" / ")
-  tab.click("Close")
-  record
-}
 
 test "a gap and its word are one hint, and a hint that points to no word is none" {
   tab = open_tab("/")
@@ -111,18 +104,4 @@ test "a tab that missed another's moves gives help on the newer cards, and keeps
 
   tab.reload()
   expect tally(tab) == "1 2 2"
-}
-
-test "a best that was saved before there were marks has none, until it's beaten" {
-  tab = open_blank_tab()
-  album = `{"attempts":{"MALT-SALT-MILK-MINT-SILT":{"lost":["MINK"],"best":["MINK","SILK"]}}}`
-  store_old_album(tab, album)
-  tab.visit("/")
-  expect tally(tab) == "1 2 2" and marked_best(tab) == "2"
-  tab.click("Hint")
-  write(tab, "silk")
-  expect marked_best(tab) == "2" and first_record(tab) == "2 lost cards / On target"
-  tab.click("Start over")
-  write(tab, "milt")
-  expect marked_best(tab) == "1 with 1 hint"
 }

@@ -38,6 +38,14 @@ pub fn throw_away_leaf(tab: BrowserTab, cousins: Str, answer: Str = "Throw it aw
   tab.click(answer)
 }
 
+// Presses Copy my result, and returns the lines that it copied.
+pub fn copy_from(tab: BrowserTab) -> List<Text> {
+  expect not tab.is_visible("Copied.")
+  tab.click("Copy my result")
+  expect tab.is_visible("Copied.")
+  (tab.copied() else "").lines().map(line => Text(line))
+}
+
 pub fn title(tab: BrowserTab) -> Text { tab.texts(css(".recipe h2")).join("") }
 
 pub fn streak(tab: BrowserTab) -> Text { tab.texts(css(".recipe .streak")).join("") }
@@ -70,6 +78,19 @@ pub fn has_links(tab: BrowserTab, links: Str) -> Bool {
   tab.count(css("[data-link]")) == expected.size
     and expected.all(link => tab.count(css("[data-link={link}]")) == 1)
 }
+
+// Looks in the tin at the first recipe's record and stamp.
+pub fn first_record(tab: BrowserTab) -> Text {
+  tab.click("Recipes")
+  record = tab.texts(css("dialog li:nth-child(1) .record span")).join(" / ")
+  tab.click("Close")
+  record
+}
+
+// These two read a tin that's open.
+pub fn listed_leaves(tab: BrowserTab) -> List<Text> { tab.texts(css(".leaves small")) }
+
+pub fn leaf_records(tab: BrowserTab) -> List<Text> { tab.texts(css(".leaves .record")) }
 
 // The tests have their own copy of this, so that they fail if the page looks anywhere else.
 const album_key = "recipe-card"

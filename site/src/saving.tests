@@ -2,10 +2,7 @@
 import json
 import random
 import test_tabs { BrowserTab, css, open_tab }
-import ./playing {
-  alerts, best, choose_recipe, is_drawn, marked_best, saved_text, show_tree, store_album,
-  store_old_album, streak, tally, throw_away_leaf, unreadable, unsaved, write,
-}
+import ./playing { alerts, best, choose_recipe, is_drawn, marked_best, saved_text, show_tree, store_album, store_old_album, streak, tally, throw_away_leaf, unreadable, unsaved, write }
 import ./rules/progress { Progress }
 import ./rules/recipes { recipes }
 
@@ -14,6 +11,14 @@ with test_tabs
 fn cut_save_short(tab: BrowserTab, by: Int) {
   text = saved_text(tab) else panic("a move has been saved")
   store_album(tab, text[..text.size - by])
+}
+
+test "the game goes on when storage is damaged or full" {
+  tab = open_tab("/")
+  if each(true, false) { store_album(tab, "[not json") } else { tab.set_storage_full(true) }
+
+  write(tab, "mink silk")
+  expect tally(tab) == "2 2 1"
 }
 
 test "a failed save is warned of on every puzzle, until a save succeeds" {

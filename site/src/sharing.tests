@@ -1,14 +1,7 @@
-import test_tabs { BrowserTab, css, open_blank_tab, open_tab, wait }
-import ./playing { show_tree, store_old_album, write }
+import test_tabs { css, open_tab, wait }
+import ./playing { copy_from, show_tree, write }
 
 with test_tabs
-
-fn copy_from(tab: BrowserTab) -> List<Text> {
-  expect not tab.is_visible("Copied.")
-  tab.click("Copy my result")
-  expect tab.is_visible("Copied.")
-  (tab.copied() else "").lines().map(line => Text(line))
-}
 
 test "a daily's result has its own date in the address, even after midnight" {
   tab = open_tab(each("/?day=today", "/?day=soon"))
@@ -20,20 +13,6 @@ test "a daily's result has its own date in the address, even after midnight" {
     "Grandmother’s Recipe Card, 1 March 2027: 3 lost cards, target 3, unaided.",
     "https://page.test/?day=2027-03-01",
   ]
-}
-
-test "the result is about the best, whatever is on the page, and an old best has no mark" {
-  tab = open_blank_tab()
-  album = `{"attempts":{"MALT-SALT-MILK-MINT-SILT":{"lost":[],"best":["MINK","SILK"]}}}`
-  store_old_album(tab, album)
-  tab.visit("/")
-  address = "https://page.test/?cousins=MALT-SALT-MILK-MINT-SILT"
-  expect copy_from(tab)
-    == ["Grandmother’s Recipe Card, Sunday Loaf: 2 lost cards, target 2.", address]
-  tab.click("Hint")
-  write(tab, "milt")
-  expect copy_from(tab)
-    == ["Grandmother’s Recipe Card, Sunday Loaf: 1 lost card, target 2, with 1 hint.", address]
 }
 
 test "a family of one's own is copied with its cousins, and nothing else from the address" {

@@ -46,6 +46,23 @@ test "a cousin's card at the top was right all along, and nobody is Grandmother"
   expect not tab.texts(css(".heading")).has("Grandmother")
 }
 
+test "spare cards count until they're tidied away" {
+  tab = open_tab("/")
+  write(tab, "mink pink")
+  expect not tab.is_visible("Tidy up")
+  write(tab, "silk")
+  expect tab.texts(css(".verdict p")) == ["The cousins are all joined. You don’t need PINK."]
+  write(tab, "hint")
+  expect tab.texts(css(".verdict p"))
+    == ["The cousins are all joined. You don’t need PINK and HINT."]
+  expect tally(tab) == "4 2 1" and best(tab) == "3"
+  tab.click("Hint")
+  expect notice(tab) == "You have every card that you need, and some to spare."
+  tab.click("Tidy up")
+  expect notice(tab) == "Tidied away: PINK and HINT."
+  expect tally(tab) == "2 2 1" and best(tab) == "2" and not tab.is_visible("Tidy up")
+}
+
 test "a stray card leaves the tree unfinished, until it's tidied away" {
   tab = open_tab("/")
   write(tab, "hint hunt")

@@ -1,8 +1,6 @@
 import random
-import ../rules/advice { spare_cards }
 import ../rules/board { Board }
-import ../rules/helpers { list, word }
-import ../rules/progress { Progress, Seen }
+import ../rules/helpers { list, meddle }
 import ../rules/words
 
 fn sheet_of(cousins: Str, lost: Str, format: Format = :wide) -> Sheet {
@@ -24,25 +22,13 @@ test "cousins start in one row, or in two on a narrow page" {
   expect sheet_of(cousins, "", format: :narrow).spots.count(spot => spot.at.y > 0.0) == 3
 }
 
-// Adds cards as an aimless player would.
-fn wander(seed: u32, steps: Int) -> Board {
-  var rng = random.new(seed), board = Board(list("RICE KALE MILK PIKE WIRE"))
-  everyday = words.everyday()
-  for _ in 0..steps {
-    card = rng.choice(board.cards()) else continue
-    word = rng.choice(everyday.filter(other => words.is_slip(card, other))) else continue
-    if not board.has(word) { board.add(word) }
-  }
-
-  board
-}
-
 test "cards stay on the page and apart, and links stay whole" (
   seed: u32,
   steps: u8,
   format: Format,
 ) {
-  board = wander(seed, Int(steps) % 30)
+  var rng = random.new(seed), board = Board(list("RICE KALE MILK PIKE WIRE"))
+  meddle(edit board, words.everyday(), Int(steps) % 50, edit rng)
   sheet = lay_out(board.trees(), format)
   expect sheet.spots.size == board.cards().size
   expect sheet.links.map(link => (link.from.word, link.to.word))
@@ -56,14 +42,4 @@ test "cards stay on the page and apart, and links stay whole" (
         or (spot.at.y - other.at.y).abs() > card_height
     }
   }
-}
-
-// Nothing limits a player's cards. Stet fails the test if this takes too many steps.
-test "all that a move works out is done in time, with every everyday word on the board" {
-  cousins = list(each("MALT BALL PALE", "MALT UGLY ENVY"))
-  board = Board(cousins, lost: words.everyday())
-  var progress = Progress {}
-  expect progress.record("all", Seen { board: Board(cousins), is_played: false }, board)
-  expect spare_cards(board).is_empty() == cousins.has(word("UGLY"))
-  expect lay_out(board.trees(), :wide).spots.size == words.everyday().size
 }

@@ -1,6 +1,6 @@
 import random
-import ./helpers { list, spelled, word }
-import ./model { are_neighbors, smallest_by_trying }
+import ./helpers { list, meddle, spelled, word }
+import ./model { smallest_by_trying }
 import ./recipes { recipes }
 import ./surprise { surprise }
 
@@ -43,19 +43,6 @@ test "dead ends, strays and detours are spare" {
   expect spelled(spare_cards(board_of("MINK PINK SILK CAKE"))) == "PINK CAKE"
   expect spelled(spare_cards(board_of("MINK SILK MILT"))) == "MINK SILK"
   expect spare_cards(board_of(each("MINK SILK", "MINK PINK", ""))).is_empty()
-}
-
-// Writes cards as an aimless player would, and takes one out now and then.
-fn meddle(edit board: Board, pool: [Word], moves: Int, edit rng: random.Rng) {
-  for _ in 0..moves {
-    card = rng.choice(board.cards()) else panic("there are cousins")
-    if rng.below(5) == 0 {
-      board.remove(card)
-    } else if rng.choice(pool.filter(it => are_neighbors(card, it) and not board.has(it)))
-        is some(next) {
-      board.add(next)
-    }
-  }
 }
 
 // Writes each hinted word, tidies up, and returns the words that were hinted.
