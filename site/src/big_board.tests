@@ -1,16 +1,22 @@
 import ./album/layout { lay_out }
 import ./rules/advice { spare_cards }
 import ./rules/board { Board }
+import ./rules/daily { first_day }
 import ./rules/helpers { list, word }
 import ./rules/progress { Progress, Seen }
+import ./rules/puzzle { Puzzle }
 import ./rules/words
 
 // Nothing limits a player's cards. Stet fails the test if this takes too many steps.
 test "all that a move works out is done in time, with every everyday word on the board" {
   cousins = list(each("MALT BALL PALE", "MALT UGLY ENVY"))
   board = Board(cousins, lost: words.everyday())
+  clean = Seen { board: Board(cousins), is_played: false }
+
+  // MALT UGLY ENVY makes no puzzle, so either board is saved under this one's key.
+  puzzle = Puzzle.read("MALT BALL PALE")
   var progress = Progress {}
-  expect progress.record("all", Seen { board: Board(cousins), is_played: false }, board)
+  expect progress.play(puzzle, clean, board, first_day)
   expect spare_cards(board).is_empty() == cousins.has(word("UGLY"))
   expect lay_out(board.trees(), :wide).spots.size == words.everyday().size
 }

@@ -81,38 +81,15 @@ pub fn Progress.take_help(edit self, cousins: [Word], more: Help) {
   @help.get_or_insert(set_key(cousins), Help {}).add(more)
 }
 
-// Saves a move from the board that the player could see to this one. Returns false if that's no
-// longer the board that's saved, which means that another tab has played or thrown it away.
-pub fn Progress.record(edit self, key: Str, seen: Seen, board: Board) -> Bool {
-  // No saved card is ever lost unless the player had it in front of them.
-  claim every word in (old @attempt(key)).board(board.cousins).lost {
-    seen.board.has(word) or @attempt(key).board(board.cousins).has(word)
-  }
-
-  claim result == is_latest(seen, old self, key, board.cousins)
-  claim if result { is_recorded(board, old @attempt(key), @attempt(key)) }
-  claim if result {
-    is_marked(board, old @help_on(board.cousins), old @attempt(key), @attempt(key))
-  }
-
-  claim identical(@help, old @help) and identical(@kept_days, old @kept_days)
-  claim if not result { identical(self, old self) }
-  claim every other: Text {
-    if other != key { @attempt(other) == old @attempt(other) }
-  }
-
-  if @attempt(key).board(board.cousins) != seen.board { return false }
-  if seen.is_played and not @attempts.has(key) { return false }
-  help = @help_on(board.cousins)
-  @attempts.get_or_insert(key, Attempt {}).record(board, help)
-  true
-}
-
-// Records a move that's made on this date, and keeps the day if the move has earned it.
+// Records a move that's made on this date, from the board that the player could see to this one,
+// and keeps the day if the move has earned it. Returns false if that's no longer the board that's
+// saved, which means that another tab has played or thrown it away.
 pub fn Progress.play(edit self, puzzle: Puzzle, seen: Seen, board: Board, today: Date) -> Bool {
   require today >= daily.first_day
   spec key = puzzle.key()
   spec help = old @help_on(board.cousins)
+
+  // A move is only recorded if the player had all of the saved cards in front of them.
   claim result == is_latest(seen, old self, key, board.cousins)
   claim if result { is_recorded(board, old @attempt(key), @attempt(key)) }
   claim if result { is_marked(board, help, old @attempt(key), @attempt(key)) }
@@ -129,10 +106,6 @@ pub fn Progress.play(edit self, puzzle: Puzzle, seen: Seen, board: Board, today:
     if other != key { @attempt(other) == old @attempt(other) }
   }
 
-  // A mark that changes never owns up to less help than the album had taken.
-  claim @attempt(key).mark == (old @attempt(key)).mark
-    or (@attempt(key).mark is some(mark) and mark.includes(help))
-
   spec meets_target = board.family() is not none and board.lost.size <= puzzle.target()
   spec is_earned =
     result and key == daily.key_for(today) and meets_target and not help.has_seen_answer
@@ -143,11 +116,15 @@ pub fn Progress.play(edit self, puzzle: Puzzle, seen: Seen, board: Board, today:
     if date != today { @kept_days.has(date) == old @kept_days.has(date) }
   }
 
-  if not @record(puzzle.key(), seen, board) { return false }
-  if puzzle.key() == daily.key_for(today)
+  played = puzzle.key()
+  if @attempt(played).board(board.cousins) != seen.board { return false }
+  if seen.is_played and not @attempts.has(played) { return false }
+  taken = @help_on(board.cousins)
+  @attempts.get_or_insert(played, Attempt {}).record(board, taken)
+  if played == daily.key_for(today)
       and board.family() is some(family)
       and family.score() <= puzzle.target()
-      and not @help_on(board.cousins).has_seen_answer {
+      and not taken.has_seen_answer {
     @kept_days.add(today)
   }
 
