@@ -238,7 +238,7 @@ With 200 finished leaves as well, the tin opens in about 0.1 s, or 0.35 s.
 | In site/src | What it has |
 |-|-|
 | rules/ | Words, trees, the player's board, the search, hints, recipes, dailies, help, the streak and the leaves. It has no vars or views |
-| album/ | The layout and the SVG: pen strokes, cards, portraits and stains |
+| drawing/ | The layout and the SVG: pen strokes, cards, portraits and stains |
 | game.stet | The state, and what the player can do to it |
 | saving.stet | The saved album, and what happens to it after a crash or a failed save |
 | calendar.stet | Today's date, and the day that the address asks for |

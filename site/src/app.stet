@@ -2,7 +2,7 @@ import widgets/dialog
 import ./calendar
 import ./desk { CardForm, RecipeNote, Tally, Tools }
 import ./game
-import ./rules/progress { Progress }
+import ./rules/album { Album }
 import ./saving
 import ./sharing { BrowserCopier, Copier, Sharing }
 import ./tin { Tin }
@@ -12,7 +12,7 @@ import ./verdict { Story, Verdict }
 with Copier = BrowserCopier {}
 
 // Nothing is thrown away until the player has said yes.
-claim before Progress.throw_away(_, _) { dialog.confirm returned true }
+claim before Album.throw_away(_, _) { dialog.confirm returned true }
 
 view Page() {
   var typed = ""

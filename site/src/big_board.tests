@@ -1,9 +1,9 @@
-import ./album/layout { lay_out }
+import ./drawing/layout { lay_out }
 import ./rules/advice { spare_cards }
+import ./rules/album { Album, Seen }
 import ./rules/board { Board }
 import ./rules/daily { first_day }
 import ./rules/helpers { list, word }
-import ./rules/progress { Progress, Seen }
 import ./rules/puzzle { Puzzle }
 import ./rules/words
 
@@ -15,8 +15,8 @@ test "all that a move works out is done in time, with every everyday word on the
 
   // MALT UGLY ENVY makes no puzzle, so either board is saved under this one's key.
   puzzle = Puzzle.read("MALT BALL PALE")
-  var progress = Progress {}
-  expect progress.play(puzzle, clean, board, first_day)
+  var album = Album {}
+  expect album.play(puzzle, clean, board, first_day)
   expect spare_cards(board).is_empty() == cousins.has(word("UGLY"))
   expect lay_out(board.trees(), :wide).spots.size == words.everyday().size
 }

@@ -4,12 +4,12 @@ import extra/undo
 import widgets/dialog
 import ./calendar
 import ./rules/advice { Hint, hint_for, spare_cards, tidied, tree_under_way }
+import ./rules/album { Seen }
 import ./rules/board { Board }
 import ./rules/daily
 import ./rules/family { Family }
 import ./rules/help { Help }
 import ./rules/leaves { leaves_in }
-import ./rules/progress { Seen }
 import ./rules/puzzle { Puzzle, read_cousins }
 import ./rules/recipes { recipe_for, recipes }
 import ./rules/streak { streak_on }

@@ -1,7 +1,10 @@
 // Which days are kept, and the streak that they make. The clock starts on 1 March 2027, at 09:00.
 import random
 import test_tabs { BrowserTab, css, open_blank_tab, open_tab, wait }
-import ./playing { follow_hints, march_1, march_2, marked_best, saved_text, show_tree, stamp, store_album, streak, title, todays_recipe, write }
+import ./playing {
+  follow_hints, march_1, march_2, marked_best, saved_text, show_tree, stamp, store_album, streak,
+  title, todays_recipe, write,
+}
 
 with test_tabs
 

@@ -7,8 +7,8 @@ import ./playing {
   alerts, best, has_cards, leaf_records, listed_leaves, march_2, marked_best, notice, saved_text,
   show_tree, stamp, store_album, streak, tally, throw_away_leaf, unsaved, write,
 }
+import ./rules/album { Album, Attempt }
 import ./rules/daily
-import ./rules/progress { Attempt, Progress }
 
 with test_tabs
 
@@ -213,7 +213,7 @@ test "a yes holds for the leaf that was asked about, whatever has changed since"
 
 // Opens the tin on an album in which each of these puzzles has been begun.
 fn tin_with(tab: BrowserTab, keys: [Text]) {
-  album = Progress { attempts: Map.of(keys, key => (key, Attempt {})) }
+  album = Album { attempts: Map.of(keys, key => (key, Attempt {})) }
   tab.visit("/")
   store_album(tab, json.encode(album))
   tab.reload()

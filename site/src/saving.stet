@@ -3,9 +3,9 @@ import json
 import page
 import storage
 import time { Date }
+import ./rules/album { Album, Seen }
 import ./rules/board { Board }
 import ./rules/help { Help }
-import ./rules/progress { Progress, Seen }
 import ./rules/puzzle { Puzzle }
 import ./rules/words { Word }
 
@@ -20,11 +20,11 @@ var unmoved_text = if Storage.get(:unsent, album_key) is none {
   none
 }
 
-live unmoved = json.try_decode<Progress>(@unmoved_text else "")
+live unmoved = json.try_decode<Album>(@unmoved_text else "")
 
 live slot = storage.slot(
   album_key,
-  @unmoved else Progress {},
+  @unmoved else Album {},
   area: :unsent,
   shows_notice: false,
   on.outside_change: follow(),
@@ -110,7 +110,7 @@ fn follow() {
   if not @is_cut_off { @held = @slot.value }
 }
 
-fn save<R: Owned>(make_change: pure fn(edit Progress) -> R) -> R {
+fn save<R: Owned>(make_change: pure fn(edit Album) -> R) -> R {
   if @is_cut_off { return make_change(edit @held) }
   edition = if @slot.is_unreadable { some(page.uuid()) } else { none }
   outcome = @slot.change(it => {
@@ -125,7 +125,7 @@ fn save<R: Owned>(make_change: pure fn(edit Progress) -> R) -> R {
 // A tab with unsaved changes stops following the others, but their help still counts in it.
 fn take_stored_help(cousins: [Word]) {
   if not @slot.has_failed and not @is_cut_off { return }
-  stored = json.try_decode<Progress>(Storage.get(:unsent, album_key) else return) else return
+  stored = json.try_decode<Album>(Storage.get(:unsent, album_key) else return) else return
   make(:help(cousins, stored.help_on(cousins)))
 }
 
@@ -136,9 +136,9 @@ fn move_earlier_album() {
   // A tab of the earlier release may still be open, and would save where this one no longer looks.
   // It warns instead if its text has a field that it doesn't know, once this slot has saved a
   // change.
-  earlier = json.try_decode<Progress>(text) else return
+  earlier = json.try_decode<Album>(text) else return
   _ = Storage.set(:local, album_key, json.encode(earlier))
-  @slot.set(Progress { ..earlier, edition: page.uuid() })
+  @slot.set(Album { ..earlier, edition: page.uuid() })
 }
 
 fn stop_waiting() {
@@ -148,12 +148,12 @@ fn stop_waiting() {
   for change in replace(edit @waiting, []) { make(change) }
 }
 
-fn with_changes(take album: Progress, changes: [Change]) -> Progress {
+fn with_changes(take album: Album, changes: [Change]) -> Album {
   for change in changes { _ = apply(change, edit album) }
   album
 }
 
-fn apply(change: Change, edit album: Progress) -> Bool {
+fn apply(change: Change, edit album: Album) -> Bool {
   match change {
     :move(puzzle, seen, board, today) => album.play(puzzle, seen, board, today)
     :help(cousins, help) => {

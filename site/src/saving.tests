@@ -2,8 +2,11 @@
 import json
 import random
 import test_tabs { BrowserTab, css, open_tab }
-import ./playing { alerts, best, choose_recipe, is_drawn, marked_best, saved_text, show_tree, store_album, store_old_album, streak, tally, throw_away_leaf, unreadable, unsaved, write }
-import ./rules/progress { Progress }
+import ./playing {
+  alerts, best, choose_recipe, is_drawn, marked_best, saved_text, show_tree, store_album,
+  store_old_album, streak, tally, throw_away_leaf, unreadable, unsaved, write,
+}
+import ./rules/album { Album }
 import ./rules/recipes { recipes }
 
 with test_tabs
@@ -163,8 +166,8 @@ fn write_or_remove(tab: BrowserTab, recipe: Int, edit rng: random.Rng) {
 
 // True if a reload would bring back just the cards that are on the page.
 fn shows_what_is_saved(tab: BrowserTab, recipe: Int) -> Bool {
-  progress = json.try_decode<Progress>(saved_text(tab) else "") else Progress {}
-  lost = progress.attempt(recipes[recipe].key).lost
+  stored = json.try_decode<Album>(saved_text(tab) else "") else Album {}
+  lost = stored.attempt(recipes[recipe].key).lost
   vocabularies[recipe].all(word => is_drawn(tab, word) == lost.has(word))
 }
 
@@ -251,7 +254,7 @@ test "after damage, another tab's move leaves this one's album and its warning, 
   expect tally(first) == "0 3 3" and not first.is_visible(unsaved)
 }
 
-fn stored_album(tab: BrowserTab) -> Progress? { json.try_decode<Progress>(try saved_text(tab)) }
+fn stored_album(tab: BrowserTab) -> Album? { json.try_decode<Album>(try saved_text(tab)) }
 
 fn cards_and_best(tab: BrowserTab) -> Text { "{tally(tab)} {marked_best(tab)}" }
 

@@ -1,6 +1,8 @@
 import clock { FakeClock }
 import test_tabs { css, open_blank_tab, open_tab, wait }
-import ./playing { alerts, best, has_cards, march_2, notice, show_tree, tally, title, todays_recipe, write }
+import ./playing {
+  alerts, best, has_cards, march_2, notice, show_tree, tally, title, todays_recipe, write,
+}
 
 with test_tabs
 

@@ -1,7 +1,7 @@
 // The album's right page, which shows the player's tree or one of the program's.
-import ./album/album { Album }
-import ./album/layout { Format }
-import ./album/stains { PageMarks }
+import ./drawing/drawing { Drawing }
+import ./drawing/layout { Format }
+import ./drawing/stains { PageMarks }
 import ./frame { Frame }
 import ./game
 import ./rules/words { Word }
@@ -29,7 +29,7 @@ pub view TreePage(candidate: Word?) {
     <PageMarks seed={game.board.cousins[0]}/>
     <div class="caption"><Caption/></div>
     <Frame key={game.puzzle.key()} fills={@format is :wide}>
-      <Album
+      <Drawing
         label={if @is_mine { "Your family tree" } else { "A finished family tree" }}
         cousins={game.board.cousins}
         trees={game.shown_trees}

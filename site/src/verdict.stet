@@ -1,6 +1,6 @@
 // What the album has to say about the player's tree.
 import icons { Icon }
-import ./album/slips { Slip }
+import ./drawing/slips { Slip }
 import ./game
 import ./rules/puzzle { Standing }
 import ./rules/recipes { next_after }

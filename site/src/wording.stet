@@ -1,11 +1,11 @@
 // The sentences that depend on the state of the game.
-import ./album/cousins { owner_of }
-import ./album/slips { Slip }
+import ./drawing/cousins { owner_of }
+import ./drawing/slips { Slip }
+import ./rules/advice { Hint }
+import ./rules/board { Board, Refusal }
 import ./rules/family { Family }
 import ./rules/help { Help }
 import ./rules/puzzle { Problem, Puzzle, fewest_cousins, most_cousins }
-import ./rules/advice { Hint }
-import ./rules/board { Board, Refusal }
 import ./rules/words { Word, distance, is_slip, word_size }
 
 pub const unsaved = "Your latest cards aren’t saved, and will be lost when you leave."

@@ -1,12 +1,12 @@
 // The puzzles that have been played, and have no other place in the tin.
 import time { Date }
+import ./album { Album }
 import ./daily
-import ./progress { Progress }
 import ./puzzle { is_key }
 import ./recipes { number_of, recipes }
 
 // The leaves' keys. Words are all of one length, so this is the order of their cousins too.
-pub fn leaves_in(album: Progress, today: Date) -> List<Text> {
+pub fn leaves_in(album: Album, today: Date) -> List<Text> {
   require today >= daily.first_day
   claim every key: Text {
     result.has(key) == (album.attempts.has(key) and is_key(key) and not has_own_place(key, today))

@@ -1,12 +1,10 @@
 import random
-import ./progress { Attempt }
+import ./album { Attempt }
 import ./puzzle { Puzzle }
 import ./surprise { surprise }
 import ./words
 
-fn album_of(keys: [Text]) -> Progress {
-  Progress { attempts: Map.of(keys, key => (key, Attempt {})) }
-}
+fn album_of(keys: [Text]) -> Album { Album { attempts: Map.of(keys, key => (key, Attempt {})) } }
 
 fn day(number: Int) -> Date {
   daily.first_day.plus_days(number) else panic("that's a date")
@@ -20,7 +18,7 @@ test "leaves are in order of their cousins as written, and a shorter family come
     "FISH-CAKE-SOUP-COLD-CORD-WARM",
   ]
   expect leaves_in(album_of([keys[3], keys[1], keys[2], keys[0]]), day(0)) == keys
-  expect leaves_in(Progress {}, day(0)).is_empty()
+  expect leaves_in(Album {}, day(0)).is_empty()
 }
 
 test "no recipe is a leaf, but its cousins in another order are" {

@@ -17,14 +17,14 @@ Attempt is Json
 // There's an attempt for each puzzle that has been played, under the puzzle's key. Help is under
 // its cousins' `set_key`, since the same words in another order have the same answers. An album
 // gets a new `edition` when it's saved in place of damaged text, or of an earlier release's album.
-pub data Progress {
+pub data Album {
   attempts: Map<Text, Attempt> = Map(),
   help: Map<Text, Help> = Map(),
   kept_days: Set<Date> = Set(),
   edition: Text = "",
 }
 
-Progress is Json
+Album is Json
 
 // What a tab knows of its puzzle. The board alone won't do, since one that has no lost cards looks
 // the same after it has been thrown away.
@@ -62,11 +62,11 @@ fn Attempt.has_all_of(self, other: Attempt) -> Bool {
       or 0 < @best.size < other.best.size)
 }
 
-pub fn Progress.attempt(self, key: Str) -> Attempt { @attempts.get(key) else Attempt {} }
+pub fn Album.attempt(self, key: Str) -> Attempt { @attempts.get(key) else Attempt {} }
 
-pub fn Progress.help_on(self, cousins: [Word]) -> Help { @help.get(set_key(cousins)) else Help {} }
+pub fn Album.help_on(self, cousins: [Word]) -> Help { @help.get(set_key(cousins)) else Help {} }
 
-pub fn Progress.take_help(edit self, cousins: [Word], more: Help) {
+pub fn Album.take_help(edit self, cousins: [Word], more: Help) {
   // Nothing is taken back, on these cousins or any others, and nothing else is counted.
   claim every others: List<Word> { @help_on(others).includes(old @help_on(others)) }
   claim every others: List<Word> {
@@ -84,7 +84,7 @@ pub fn Progress.take_help(edit self, cousins: [Word], more: Help) {
 // Records a move that's made on this date, from the board that the player could see to this one,
 // and keeps the day if the move has earned it. Returns false if that's no longer the board that's
 // saved, which means that another tab has played or thrown it away.
-pub fn Progress.play(edit self, puzzle: Puzzle, seen: Seen, board: Board, today: Date) -> Bool {
+pub fn Album.play(edit self, puzzle: Puzzle, seen: Seen, board: Board, today: Date) -> Bool {
   require today >= daily.first_day
   spec key = puzzle.key()
   spec help = old @help_on(board.cousins)
@@ -132,7 +132,7 @@ pub fn Progress.play(edit self, puzzle: Puzzle, seen: Seen, board: Board, today:
 }
 
 // Forgets a puzzle's cards, its best and that best's mark.
-pub fn Progress.throw_away(edit self, key: Str) {
+pub fn Album.throw_away(edit self, key: Str) {
   claim not @attempts.has(key) and @attempt(key) == Attempt {}
 
   // No other puzzle changes, and it's no way to take back help or to lose a kept day.
@@ -147,7 +147,7 @@ pub fn Progress.throw_away(edit self, key: Str) {
 
 // True if a tab that shows this album can show the saved one instead. Whoever saved another edition
 // couldn't read the last, so what's missing from it was lost, and not taken out by the player.
-pub fn Progress.gives_way_to(self, saved: Progress) -> Bool {
+pub fn Album.gives_way_to(self, saved: Album) -> Bool {
   claim if saved.edition == @edition { result }
 
   // Another edition never costs a puzzle, a card or a kept day, and a best only goes for a smaller.
@@ -174,7 +174,7 @@ pub fn Progress.gives_way_to(self, saved: Progress) -> Bool {
 
 // True if today isn't kept but still could be, and seeing an answer for these cousins would end
 // that.
-pub fn Progress.is_day_at_stake(self, cousins: [Word], today: Date) -> Bool {
+pub fn Album.is_day_at_stake(self, cousins: [Word], today: Date) -> Bool {
   require today >= daily.first_day
 
   daily.has_cousins(today, cousins)
@@ -183,7 +183,7 @@ pub fn Progress.is_day_at_stake(self, cousins: [Word], today: Date) -> Bool {
 }
 
 // The tab has the cards that are saved, and hasn't missed their being thrown away.
-spec fn is_latest(seen: Seen, album: Progress, key: Str, cousins: [Word]) -> Bool {
+spec fn is_latest(seen: Seen, album: Album, key: Str, cousins: [Word]) -> Bool {
   require cousins.size > 0 and has_no_repeats(cousins)
 
   album.attempt(key).board(cousins) == seen.board

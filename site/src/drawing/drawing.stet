@@ -7,7 +7,7 @@ import ./layout { Format, Link, card_height, lay_out }
 import ./slips { Slip }
 
 // The cards that are one slip from `linked_to` light up.
-pub view Album(
+pub view Drawing(
   label: Str,
   cousins: [Word],
   trees: [Tree],

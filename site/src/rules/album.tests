@@ -23,8 +23,8 @@ test "saved words that break the rules aren't believed" {
   expect attempt.best_family(list(brief)) is none
 }
 
-fn album_of(edition: Str, lost: [Text], best: [Text], help: Help) -> Progress {
-  Progress {
+fn album_of(edition: Str, lost: [Text], best: [Text], help: Help) -> Album {
+  Album {
     attempts: Map.of([brief], key => (Text(key), Attempt { lost, best, mark: help })),
     help: Map.of([brief], key => (Text(key), help)),
     edition,
@@ -35,7 +35,7 @@ test "an album only gives way to another edition that has all that it has" {
   (hinted, looked) =
     (Help { hinted: Set.of(["SILK"]) }, Help { hinted: Set.of(["SILK"]), has_seen_answer: true })
   mine = album_of("", ["MINK"], ["MINK", "SILK"], hinted)
-  expect mine.gives_way_to(Progress {}) and not mine.gives_way_to(Progress { edition: "new" })
+  expect mine.gives_way_to(Album {}) and not mine.gives_way_to(Album { edition: "new" })
   expect mine.gives_way_to(album_of("new", ["MINK", "PINK"], ["MINK", "SILK"], hinted))
   expect mine.gives_way_to(album_of("new", ["MINK"], ["MILT"], looked))
   expect not mine.gives_way_to(album_of("new", ["PINK"], ["MINK", "SILK"], hinted))
