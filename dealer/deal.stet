@@ -1,9 +1,11 @@
 // Prints the lines of site/src/rules/dailies.txt. It's no part of the page.
 import random
-import /site/src/rules/daily { first_day }
+import /site/src/rules/daily { first_day, target_for }
+import /site/src/rules/keys { spellings_in }
 import /site/src/rules/puzzle { Puzzle }
 import /site/src/rules/recipes { recipes }
-import /site/src/rules/words { Word, is_slip }
+import /site/src/rules/surprise { miscopied }
+import /site/src/rules/words { Word }
 
 const weeks = 143
 const cousin_count = 5
@@ -22,7 +24,7 @@ const unwelcome = "BOMB BRAS BUTT DOPE DRUG DUMB GORE GORY HELL KILL LUST MAIM N
 
 fn main() {
   everyday = words.everyday()
-  var dealt = recipes.map(recipe => recipe.key.split('-').list().map(it => Text(it)).sorted())
+  var dealt = recipes.map(recipe => spellings_in(recipe.key).map(it => Text(it)).sorted())
   var rng = random.new(2027)
   while dealt.size < recipes.size + weeks * 7 {
     date = first_day.plus_days(dealt.size - recipes.size) else panic("the calendar is long enough")
@@ -32,7 +34,7 @@ fn main() {
     if dealt[dealt.size - 7..].any(earlier => cousins.any(it => earlier.has(it))) { continue }
     if dealt.has(cousins.sorted()) { continue }
     puzzle = Puzzle.try_read(cousins.join(" ")) else continue
-    if puzzle.target() != date.weekday() + 2 { continue }
+    if puzzle.target() != target_for(date) { continue }
     cards = puzzle.solution.tree.words()
     if cards.any(word => not word.is_everyday() or unwelcome.contains(word.text)) { continue }
     dealt.push(cousins.sorted())
@@ -53,13 +55,4 @@ fn deal(pool: [Word], edit rng: random.Rng) -> List<Text> {
 
   rng.shuffle(edit cousins)
   cousins
-}
-
-fn miscopied(original: Word, slips: Int, pool: [Word], edit rng: random.Rng) -> Word {
-  var card = original
-  for _ in 0..slips {
-    card = rng.choice(pool.filter(word => is_slip(card, word))) else break
-  }
-
-  card
 }

@@ -9,8 +9,9 @@ import ./rules/board { Board }
 import ./rules/daily
 import ./rules/family { Family }
 import ./rules/help { Help }
+import ./rules/keys
 import ./rules/leaves { leaves_in }
-import ./rules/puzzle { Puzzle, read_cousins }
+import ./rules/puzzle { Puzzle }
 import ./rules/recipes { recipe_for, recipes }
 import ./rules/streak { streak_on }
 import ./rules/tree { Tree }
@@ -47,10 +48,11 @@ pub live link: Href = if calendar.day is some(date) {
   link_to(@puzzle.key())
 }
 
-pub live board = saving.album.attempt(@puzzle.key()).board(@puzzle.cousins())
-live seen = Seen { board: @board, is_played: has_played(@puzzle.key()) }
-pub live best = best_for(@puzzle.key())
-pub live mark = mark_for(@puzzle.key())
+live attempt = saving.album.attempt(@puzzle.key())
+pub live board = @attempt.board(@puzzle.cousins())
+live seen = Seen { board: @board, is_played: saving.album.attempts.has(@puzzle.key()) }
+pub live best = @attempt.best_family(@puzzle.cousins())
+pub live mark = @attempt.mark
 pub live streak = streak_on(calendar.today, saving.album.kept_days)
 pub live is_daily = calendar.day is not none or @puzzle.key() == daily.key_for(calendar.today)
 pub live can_undo = @history.can_undo()
@@ -82,17 +84,7 @@ task follow_board {
 
 pub fn link_to(key: Str) -> Href { "?cousins={key}" }
 
-pub fn has_played(key: Str) -> Bool { saving.album.attempts.has(key) }
-
 pub fn leaves() -> List<Text> { leaves_in(saving.album, calendar.today) }
-
-pub fn best_for(key: Str) -> Family? {
-  cousins = read_cousins(key) catch _ { panic("{key} is a puzzle's key") }
-  if cousins.is_empty() { panic("a puzzle has cousins") }
-  saving.album.attempt(key).best_family(cousins)
-}
-
-pub fn mark_for(key: Str) -> Help? { saving.album.attempt(key).mark }
 
 // The word that's being typed, if it could become a card.
 pub fn candidate(typed: Str) -> Word? {
@@ -171,7 +163,7 @@ pub fn undo_move() {
 // Returns false if the player would rather keep the leaf.
 pub fn throw_away(leaf: Text) -> ignorable Bool {
   if not await dialog.confirm(
-    "Throw away {wording.cousins_in(leaf)}?",
+    "Throw away {keys.spaced(leaf)}?",
     accept: "Throw it away",
     decline: "Keep it",
     is_destructive: true,

@@ -6,8 +6,9 @@ import widgets/dialog
 import ./calendar
 import ./game
 import ./rules/daily
-import ./rules/recipes { recipes, targets }
+import ./rules/keys
 import ./rules/puzzle { Puzzle, standing_of }
+import ./rules/recipes { recipes }
 import ./rules/surprise { surprise }
 import ./saving
 import ./verdict { Stamp, Streak }
@@ -29,7 +30,7 @@ pub view Tin(on.close) {
           <Divider
             title="{index + 1}. {recipe.title}"
             key_text={recipe.key}
-            target={targets[index]}
+            target={recipe.target}
             link={game.link_to(recipe.key)}
             on.open={on.close()}
           />
@@ -67,7 +68,7 @@ view Dailies(on.open) {
       <Divider
         title={recipe.title}
         key_text={recipe.key}
-        target={daily.target_for(date)}
+        target={recipe.target}
         link={calendar.link_to(date)}
         on.open={open(value, date)}
       />
@@ -98,7 +99,7 @@ view LooseLeaves(on.open) {
             <button
               id="throw-{leaf}"
               class="small"
-              aria-label="Throw away {wording.cousins_in(leaf)}"
+              aria-label="Throw away {keys.spaced(leaf)}"
               on.click={throw_away(leaf)}
             >
               "Throw away"
@@ -124,19 +125,22 @@ view Divider(
     on.click={on.open(event)}
   >
     if title is some(text) { <strong>{text}</strong> }
-    <small>{wording.cousins_in(key_text)}</small>
+    <small>{keys.spaced(key_text)}</small>
     <span class="record"><Record key_text={key_text} target={target}/></span>
   </a>
 }
 
 view Record(key_text: Str, target: Int?) {
-  if game.best_for(key_text) is some(best) {
+  attempt = saving.album.attempts.get(key_text) else return
+  cousins = keys.cousins_in(key_text) else panic("the tin only lists puzzles' keys")
+
+  if attempt.best_family(cousins) is some(best) {
     <span>
       {wording.lost_cards(best.score())}
-      if game.mark_for(key_text) is some(help) { ", {wording.mark(help)}" }
+      if attempt.mark is some(help) { ", {wording.mark(help)}" }
     </span>
     if target is some(score) { <Stamp standing={standing_of(best, score)}/> }
-  } else if game.has_played(key_text) {
+  } else {
     "Begun"
   }
 }

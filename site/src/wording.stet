@@ -18,9 +18,6 @@ pub fn listed(found: [Word]) -> Text {
   "{texts[..texts.size - 1].join(", ")} and {texts[texts.size - 1]}"
 }
 
-// A puzzle's key as it's shown, such as "COLD CORD WARM".
-pub fn cousins_in(key: Str) -> Text { key.replace("-", " ") }
-
 pub fn lost_cards(count: Int) -> Text { count.with_noun("lost card", "lost cards") }
 
 pub fn mark(help: Help) -> Text {

@@ -5,7 +5,8 @@ import time { Date }
 import ./board { Board }
 import ./daily
 import ./family { Family }
-import ./help { Help, is_sum, set_key }
+import ./help { Help, is_sum }
+import ./keys { set_key }
 import ./puzzle { Puzzle }
 import ./words { Word, has_no_repeats }
 

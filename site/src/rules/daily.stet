@@ -1,6 +1,6 @@
 // The puzzle that each date has.
 import time { Date }
-import ./help { set_key }
+import ./keys { rotated, set_key, sorted_key }
 import ./recipes { Recipe }
 import ./words { Word }
 
@@ -47,9 +47,7 @@ proof fn repeats(days: Int) {
 }
 
 fn key_after(days: Int) -> Text {
-  cousins = dailies[days % dailies.size].split('-').list()
-  first = days / dailies.size % cousin_count
-  (cousins[first..] + cousins[..first]).join("-")
+  rotated(dailies[days % dailies.size], days / dailies.size % cousin_count)
 }
 
 // What the date's target comes to, without a search: 3 on Mondays, up to 9 on Sundays.
@@ -59,7 +57,7 @@ pub fn target_for(date: Date) -> Int { date.weekday() + 2 }
 pub fn has_cousins(date: Date, cousins: [Word]) -> Bool {
   require date >= first_day
 
-  key_for(date).split('-').list().sorted().join("-") == set_key(cousins)
+  sorted_key(key_for(date)) == set_key(cousins)
 }
 
 pub fn recipe_on(date: Date) -> Recipe {
@@ -68,6 +66,7 @@ pub fn recipe_on(date: Date) -> Recipe {
   Recipe {
     title: "{date.day} {time.month_names[date.month - 1]} {date.year}",
     key: key_for(date),
+    target: target_for(date),
     before: "The kitchen calendar says to use up the",
     after: "before the day is out.",
   }

@@ -13,7 +13,7 @@ fn expect_fair(days_from_first: Int) {
   puzzle = Puzzle.read(key)
   expect puzzle.key() == key and puzzle.cousins().size == 5
   expect puzzle.target() == [7, 8, 9, 3, 4, 5, 6][days_from_first % 7]
-  expect puzzle.target() == target_for(day(days_from_first))
+  expect puzzle.target() == recipe_on(day(days_from_first)).target
   expect puzzle.solution.tree.words().all(word => word.is_everyday())
 }
 

@@ -1,6 +1,5 @@
 // The help that a player has taken on a set of cousins.
 import json { Json }
-import ./words { Word }
 
 // `hinted` has the words that hints have pointed to, so a gap and its word are one hint.
 pub data Help { hinted: Set<Text> = Set(), has_seen_answer: Bool = false }
@@ -28,12 +27,4 @@ pub fn Help.has_all_of(self, other: Help) -> Bool {
 pub spec fn Help.includes(self, other: Help) -> Bool {
   (@has_seen_answer or not other.has_seen_answer)
     and every word in other.hinted { @hinted.has(word) }
-}
-
-// Names a set of cousins, whatever order they come in.
-pub fn set_key(cousins: [Word]) -> Text { cousins.map(word => word.text).sorted().join("-") }
-
-pub proof fn order_does_not_matter(cousins: [Word], reordered: [Word]) {
-  require is_permutation(cousins, reordered)
-  claim set_key(cousins) == set_key(reordered)
 }

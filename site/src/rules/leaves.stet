@@ -2,7 +2,7 @@
 import time { Date }
 import ./album { Album }
 import ./daily
-import ./puzzle { is_key }
+import ./keys { is_key }
 import ./recipes { number_of, recipes }
 
 // The leaves' keys. Words are all of one length, so this is the order of their cousins too.

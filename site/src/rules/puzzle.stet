@@ -1,5 +1,6 @@
 // A set of cousins that can be joined, along with the tree that sets their target.
 import ./family { Family }
+import ./keys { key_of }
 import ./solver { smallest_family }
 import ./words { Word, has_no_repeats }
 
@@ -25,17 +26,7 @@ pub fn Puzzle.target(self) -> Int {
   @solution.score()
 }
 
-// Names the puzzle in saved games and in links.
 pub fn Puzzle.key(self) -> Text { key_of(@cousins()) }
-
-fn key_of(cousins: [Word]) -> Text { cousins.map(word => word.text).join("-") }
-
-// True if the text is a family's cousins, written as in a key. Whether they can be joined would
-// take a search.
-pub fn is_key(text: Str) -> Bool {
-  cousins = read_cousins(text) catch _ { return false }
-  fewest_cousins <= cousins.size <= most_cousins and key_of(cousins) == text
-}
 
 // The cousins' words may have spaces, commas or hyphens between them.
 pub fn Puzzle.read(text: Str) -> Puzzle {

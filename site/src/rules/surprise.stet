@@ -13,7 +13,9 @@ pub fn surprise(seed: Int) -> Puzzle {
   loop {
     original = everyday[rng.below(everyday.size)]
     var cousins = List<Text>()
-    for _ in 0..cousin_count { cousins.push(handed_down(original, everyday, edit rng).text) }
+    for _ in 0..cousin_count {
+      cousins.push(miscopied(original, generations, everyday, edit rng).text)
+    }
 
     // Two cousins may have ended up with the same word, or too close to be a challenge.
     puzzle = Puzzle.try_read(cousins.join(" ")) else continue
@@ -21,9 +23,10 @@ pub fn surprise(seed: Int) -> Puzzle {
   }
 }
 
-fn handed_down(original: Word, pool: [Word], edit rng: random.Rng) -> Word {
+// Copies a card this many times over, with a slip each time.
+pub fn miscopied(original: Word, slips: Int, pool: [Word], edit rng: random.Rng) -> Word {
   var card = original
-  for _ in 0..generations {
+  for _ in 0..slips {
     card = rng.choice(pool.filter(word => is_slip(card, word))) else break
   }
 
