@@ -1,5 +1,5 @@
 import ./drawing/layout { lay_out }
-import ./rules/advice { spare_cards }
+import ./rules/advice { tidying_for }
 import ./rules/album { Album, Seen }
 import ./rules/board { Board }
 import ./rules/daily { first_day }
@@ -13,10 +13,10 @@ test "all that a move works out is done in time, with every everyday word on the
   board = Board(cousins, lost: words.everyday())
   clean = Seen { board: Board(cousins), is_played: false }
 
-  // MALT UGLY ENVY makes no puzzle, so either board is saved under this one's key.
+  // MALT UGLY ENVY makes no puzzle, so this one stands in for it.
   puzzle = Puzzle.read("MALT BALL PALE")
   var album = Album {}
   expect album.play(puzzle, clean, board, first_day)
-  expect spare_cards(board).is_empty() == cousins.has(word("UGLY"))
+  expect tidying_for(puzzle, board, Set()).spare.is_empty() == cousins.has(word("UGLY"))
   expect lay_out(board.trees(), :wide).spots.size == words.everyday().size
 }

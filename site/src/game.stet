@@ -3,7 +3,7 @@ import router
 import extra/undo
 import widgets/dialog
 import ./calendar
-import ./rules/advice { Hint, hint_for, spare_cards, tidied, tree_under_way }
+import ./rules/advice { Hint, hint_for, tidying_for }
 import ./rules/album { Seen }
 import ./rules/board { Board }
 import ./rules/daily
@@ -59,8 +59,7 @@ pub live can_undo = @history.can_undo()
 pub live trees = @board.trees()
 pub live family = @board.family()
 live hinted = saving.album.help_on(@puzzle.cousins()).hinted
-pub live under_way = tree_under_way(@puzzle, @board, @hinted)
-pub live spare = spare_cards(@board, @under_way)
+pub live tidying = tidying_for(@puzzle, @board, @hinted)
 pub live shown_trees: List<Tree> = if @answer is some(shown) { [shown.tree] } else { @trees }
 
 // Rare words are only mentioned to a player who has met the target, and could still do better.
@@ -107,7 +106,7 @@ pub fn remove_card(word: Word) {
 }
 
 pub fn tidy_up() {
-  play(tidied(@board, @under_way), "Tidied away: {wording.listed(@spare)}.")
+  play(@tidying.board, "Tidied away: {wording.listed(@tidying.spare)}.")
 }
 
 // A hint leaves a letter to guess, until it's asked for a second time.

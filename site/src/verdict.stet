@@ -8,21 +8,11 @@ import ./wording
 
 pub view Verdict() {
   <div class="verdict" aria-live="polite">
-    if not game.spare.is_empty() {
-      <p>
-        {wording.spare(game.spare)}
-        if game.under_way is not none { " {wording.under_way}" }
-      </p>
-      <button on.click={game.tidy_up()}>"Tidy up"</button>
-    } else if game.family is some(family) {
-      <p>
-        if game.under_way is none {
-          {wording.finished(game.puzzle, family)}
-        } else {
-          {wording.under_way}
-        }
-      </p>
-      if next_after(game.recipe.key) is some(next) {
+    if wording.verdict(game.puzzle, game.family, game.tidying) is some(verdict) {
+      <p>{verdict}</p>
+      if not game.tidying.spare.is_empty() {
+        <button on.click={game.tidy_up()}>"Tidy up"</button>
+      } else if next_after(game.recipe.key) is some(next) {
         <a class="button primary" href={game.link_to(next.key)}>"Next recipe"</a>
       }
     }

@@ -1,7 +1,7 @@
 // The sentences that depend on the state of the game.
 import ./drawing/cousins { owner_of }
 import ./drawing/slips { Slip }
-import ./rules/advice { Hint }
+import ./rules/advice { Hint, Tidying }
 import ./rules/board { Board, Refusal }
 import ./rules/family { Family }
 import ./rules/help { Help }
@@ -9,7 +9,6 @@ import ./rules/puzzle { Problem, Puzzle, fewest_cousins, most_cousins }
 import ./rules/words { Word, distance, is_slip, word_size }
 
 pub const unsaved = "Your latest cards aren’t saved, and will be lost when you leave."
-pub const under_way = "A smaller tree is under way. Another hint goes on with it."
 
 // Such as "MALT, MILK and MINT".
 pub fn listed(found: [Word]) -> Text {
@@ -75,11 +74,22 @@ pub fn hinted(hint: Hint, gives_answer: Bool) -> Text {
   }
 }
 
-pub fn spare(cards: [Word]) -> Text {
-  "The cousins are all joined. You don’t need {listed(cards)}."
+// There's nothing to say until the tree is finished, or has cards to spare.
+pub fn verdict(puzzle: Puzzle, family: Family?, tidying: Tidying) -> Text? {
+  if family is none and tidying.spare.is_empty() { return none }
+  var advice = List<Text>()
+  if not tidying.spare.is_empty() {
+    advice.push("The cousins are all joined. You don’t need {listed(tidying.spare)}.")
+  }
+
+  if tidying.under_way is not none {
+    advice.push("A smaller tree is under way. Another hint goes on with it.")
+  }
+
+  if advice.is_empty() { finished(puzzle, try family) } else { advice.join(" ") }
 }
 
-pub fn finished(puzzle: Puzzle, family: Family) -> Text {
+fn finished(puzzle: Puzzle, family: Family) -> Text {
   joined = "Joined with {lost_cards(family.score())}"
   gap = (family.score() - puzzle.target()).abs()
   match puzzle.standing(family) {

@@ -66,40 +66,6 @@ fn plan_for(puzzle: Puzzle, board: Board) -> Family {
     else panic("the pool holds the puzzle's own solution")
 }
 
-// If the cousins are joined, this is the smaller tree that the hints have begun and not finished.
-// `hinted` has the words that they've given.
-pub fn tree_under_way(puzzle: Puzzle, board: Board, hinted: Set<Text>) -> Family? {
-  claim if result is some(goal) { uses_hint(goal, board, hinted) }
-
-  // While the hints still need a word that they gave, it's their own tree that's under way.
-  claim if needed_family(board) returns some(needed) and plan_for(puzzle, board) returns plan {
-    if plan.score() < needed.score() and uses_hint(plan, board, hinted) { result == plan }
-  }
-
-  if not board.lost.any(word => hinted.has(word.text)) { return none }
-  needed = try needed_family(board)
-
-  // The hints may only be doing without a word thanks to spare cards, and need it once those go.
-  unspared = board.lost.filter(word => needed.tree.has(word) or hinted.has(word.text))
-  for cards in [board, Board(board.cousins, lost: unspared)] {
-    plan = plan_for(puzzle, cards)
-    if plan.score() >= needed.score() { return none }
-    if uses_hint(plan, board, hinted) { return plan }
-  }
-
-  none
-}
-
-fn uses_hint(plan: Family, board: Board, hinted: Set<Text>) -> Bool {
-  board.lost.any(word => hinted.has(word.text) and plan.tree.has(word))
-}
-
-// The smallest tree that the board's own cards make.
-fn needed_family(board: Board) -> Family? {
-  // The player knows these words, so as favorites the rare ones are as good as any.
-  smallest_family(board.cousins, [], favorites: board.lost)
-}
-
 spec fn is_on(board: Board, tree: Tree) -> Bool {
   every card in tree.cards { board.has(card.word) }
 }
@@ -118,10 +84,26 @@ fn clue(from: Word, answer: Word) -> Clue {
   Clue { from, place: changed_place(from, answer) else panic("a link is a slip"), answer }
 }
 
+// What Tidy up would do: it takes out the `spare` cards, and leaves `board`. `under_way` is the
+// hints' tree, if that's being kept.
+pub data Tidying { board: Board, spare: List<Word>, under_way: Family? }
+
+// `hinted` has the words that the hints have given. Tidying one away while they still need it would
+// send the player round in a circle.
+pub fn tidying_for(puzzle: Puzzle, board: Board, hinted: Set<Text>) -> Tidying {
+  claim result.under_way == tree_under_way(puzzle, board, hinted)
+  claim result.board == tidied(board, result.under_way)
+  claim result.spare == board.lost.filter(word => not result.board.has(word))
+
+  under_way = tree_under_way(puzzle, board, hinted)
+  tidy = tidied(board, under_way)
+  Tidying { spare: board.lost.filter(word => not tidy.has(word)), board: tidy, under_way }
+}
+
 // The board without the most cards that could go while leaving the cousins joined. Until they're
 // joined, there's no telling which cards are spare, so none are. Nor are those of a tree that's
 // under way.
-pub fn tidied(board: Board, under_way: Family? = none) -> Board {
+fn tidied(board: Board, under_way: Family?) -> Board {
   claim result.cousins == board.cousins
   claim every word in result.lost { board.lost.has(word) }
 
@@ -142,10 +124,38 @@ pub fn tidied(board: Board, under_way: Family? = none) -> Board {
   if kept.family() is none { board } else { kept }
 }
 
-// The cards that tidying would take out.
-pub fn spare_cards(board: Board, under_way: Family? = none) -> List<Word> {
-  claim result == board.lost.filter(word => not tidied(board, under_way).has(word))
+// If the cousins are joined, this is the smaller tree that the hints have begun and not finished.
+fn tree_under_way(puzzle: Puzzle, board: Board, hinted: Set<Text>) -> Family? {
+  claim if result is some(goal) { uses_hint(goal, board, hinted) }
 
-  tidy = tidied(board, under_way)
-  board.lost.filter(word => not tidy.has(word))
+  // While the hints still need a word that they gave, it's their own tree that's under way.
+  claim if needed_family(board) returns some(needed) and plan_for(puzzle, board) returns plan {
+    if plan.score() < needed.score() and uses_hint(plan, board, hinted) { result == plan }
+  }
+
+  if not board.lost.any(word => hinted.has(word.text)) { return none }
+  needed = try needed_family(board)
+  plan = try smaller_plan(puzzle, board, needed)
+  if uses_hint(plan, board, hinted) { return plan }
+
+  // The hints may only be doing without a word thanks to spare cards, and need it once those go.
+  unspared = board.lost.filter(word => needed.tree.has(word) or hinted.has(word.text))
+  later_plan = try smaller_plan(puzzle, Board(board.cousins, lost: unspared), needed)
+  if uses_hint(later_plan, board, hinted) { later_plan } else { none }
+}
+
+// The tree that the hints lead to from these cards, if it's smaller than the player's.
+fn smaller_plan(puzzle: Puzzle, board: Board, needed: Family) -> Family? {
+  plan = plan_for(puzzle, board)
+  if plan.score() < needed.score() { plan } else { none }
+}
+
+fn uses_hint(plan: Family, board: Board, hinted: Set<Text>) -> Bool {
+  board.lost.any(word => hinted.has(word.text) and plan.tree.has(word))
+}
+
+// The smallest tree that the board's own cards make.
+fn needed_family(board: Board) -> Family? {
+  // The player knows these words, so as favorites the rare ones are as good as any.
+  smallest_family(board.cousins, [], favorites: board.lost)
 }

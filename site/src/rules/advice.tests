@@ -8,24 +8,66 @@ const brief = "MALT SALT MILK MINT SILT"
 
 fn board_of(lost: Str) -> Board { Board(list(brief), lost: list(lost)) }
 
+// Takes hints and tidies as the page does.
+data Player { puzzle: Puzzle, board: Board, hinted: Set<Text> = Set() }
+
+fn Player.new(take puzzle: Puzzle, lost: [Word] = []) -> Player {
+  Player { board: Board(puzzle.cousins(), lost: lost), puzzle }
+}
+
+fn Player.hint(self) -> Hint { hint_for(@puzzle, @board) }
+
+fn Player.tidying(self) -> Tidying { tidying_for(@puzzle, @board, @hinted) }
+
+fn Player.write_hint(edit self) -> Word? {
+  :write(next) = @hint() else return none
+  expect @board.has(next.from)
+  @hinted.add(next.answer.text)
+  @board.add(next.answer)
+  next.answer
+}
+
+// Presses Tidy up, and returns false if it wasn't offered.
+fn Player.tidy_up(edit self) -> Bool {
+  tidying = @tidying()
+  if tidying.spare.is_empty() { return false }
+  @board = tidying.board
+  true
+}
+
+fn Player.tidy_fully(edit self) {
+  while @tidy_up() {}
+}
+
+// Writes each hinted word, tidies up once, and returns the words that were hinted.
+fn Player.follow_hints(edit self) -> ignorable List<Word> {
+  var written = List<Word>()
+  while @write_hint() is some(word) {
+    written.push(word)
+    expect written.size <= @puzzle.target()
+  }
+
+  // The last hint only mentions spare cards if there's a button to tidy them.
+  mentions_spare = @hint() == :tidy_up
+  expect @tidy_up() == mentions_spare
+  expect @hint() == :nothing_better
+  written
+}
+
+fn Player.score(self) -> Int? { @board.family()?.score() }
+
 test "following the hints meets the target, even after a false start" {
   puzzle = Puzzle.read(recipes[each(0..recipes.size)].key)
-  var board = Board(puzzle.cousins())
+  var player = Player(puzzle)
   for cousin in puzzle.cousins() {
-    board.add(
-      words.everyday().last_where(it => words.is_slip(it, cousin) and not board.has(it))
+    player.board.add(
+      words.everyday().last_where(it => words.is_slip(it, cousin) and not player.board.has(it))
         else continue
     )
   }
 
-  while hint_for(puzzle, board) is :write(next) {
-    expect board.has(next.from)
-    board.add(next.answer)
-  }
-
-  for spare in spare_cards(board) { board.remove(spare) }
-  expect board.family()?.score() == puzzle.target()
-  expect hint_for(puzzle, board) == :nothing_better
+  player.follow_hints()
+  expect player.score() == puzzle.target()
 }
 
 test "a hint builds on the player's cards" {
@@ -39,48 +81,33 @@ test "a tree that beats the target needs no hint" {
   expect hint_for(Puzzle.read(brief), board_of("MILT HINT")) == :tidy_up
 }
 
-test "dead ends, strays and detours are spare" {
-  expect spelled(spare_cards(board_of("MINK PINK SILK CAKE"))) == "PINK CAKE"
-  expect spelled(spare_cards(board_of("MINK SILK MILT"))) == "MINK SILK"
-  expect spare_cards(board_of(each("MINK SILK", "MINK PINK", ""))).is_empty()
+// The spare cards of a player who has had no hints.
+fn spare_among(lost: Str) -> Text {
+  spelled(Player(Puzzle.read(brief), list(lost)).tidying().spare)
 }
 
-// Writes each hinted word, tidies up, and returns the words that were hinted.
-fn follow_hints(puzzle: Puzzle, edit board: Board) -> List<Word> {
-  var hinted = List<Word>()
-  while hint_for(puzzle, board) is :write(next) {
-    board.add(next.answer)
-    hinted.push(next.answer)
-    expect hinted.size <= puzzle.target()
-  }
-
-  // The last hint only mentions spare cards if there's a button to tidy them.
-  expect (hint_for(puzzle, board) == :tidy_up) == not spare_cards(board).is_empty()
-  board = tidied(board)
-  expect hint_for(puzzle, board) == :nothing_better
-  hinted
+test "dead ends, strays and detours are spare" {
+  expect spare_among("MINK PINK SILK CAKE") == "PINK CAKE"
+  expect spare_among("MINK SILK MILT") == "MINK SILK"
+  expect spare_among(each("MINK SILK", "MINK PINK", "")) == ""
 }
 
 test "on a dealt puzzle, hints meet the target with everyday words, after any start" {
   seed = each(0..30)
   puzzle = surprise(seed)
-  var rng = random.new(seed), board = Board(puzzle.cousins())
-  meddle(edit board, words.everyday(), seed, edit rng)
-  expect follow_hints(puzzle, edit board).all(it => it.is_everyday())
-  expect board.family()?.score() == puzzle.target()
+  var rng = random.new(seed), player = Player(puzzle)
+  meddle(edit player.board, words.everyday(), seed, edit rng)
+  expect player.follow_hints().all(it => it.is_everyday())
+  expect player.score() == puzzle.target()
 }
 
 test "a player's rare cards can beat the target, but don't make the hints rare" {
   seed = each(0..15)
   puzzle = surprise(seed)
   rare = puzzle.rare_solution() else puzzle.solution
-  var board = Board.of(rare)
-  for card in rare.lost_cards() {
-    if card.is_everyday() { board.remove(card) }
-  }
-
-  expect follow_hints(puzzle, edit board).all(it => it.is_everyday())
-  expect board.family()?.score() == rare.score()
+  var player = Player(puzzle, rare.lost_cards().filter(it => not it.is_everyday()))
+  expect player.follow_hints().all(it => it.is_everyday())
+  expect player.score() == rare.score()
 }
 
 test "hints ask for no more cards than are missing from some other tree that meets the target" {
@@ -91,14 +118,13 @@ test "hints ask for no more cards than are missing from some other tree that mee
     else panic("it's a puzzle")
   var rng = random.new(seed)
   kept = other.lost_cards().filter(_ => rng.below(3) > 0)
-  var board = Board(puzzle.cousins(), lost: kept)
-  expect follow_hints(puzzle, edit board).size == puzzle.target() - kept.size
+  var player = Player(puzzle, kept)
+  expect player.follow_hints().size == puzzle.target() - kept.size
 }
 
 test "a hint gives the rare word that a target needs" {
-  puzzle = Puzzle.read("FERN TORN TEEN")
-  var board = Board(puzzle.cousins())
-  expect spelled(follow_hints(puzzle, edit board)) == "TERN"
+  var player = Player(Puzzle.read("FERN TORN TEEN"))
+  expect spelled(player.follow_hints()) == "TERN"
 }
 
 // Picks cousins until there are some that only rare words can join.
@@ -116,10 +142,10 @@ test "where the target needs rare words, hints meet it after any start" {
   var rng = random.new(seed)
   puzzle = rare_puzzle(edit rng)
   expect smallest_family(puzzle.cousins(), words.everyday()) is none
-  var board = Board(puzzle.cousins())
-  meddle(edit board, words.all(), seed, edit rng)
-  _ = follow_hints(puzzle, edit board)
-  expect board.family()?.score() == puzzle.target()
+  var player = Player(puzzle)
+  meddle(edit player.board, words.all(), seed, edit rng)
+  player.follow_hints()
+  expect player.score() == puzzle.target()
 }
 
 test "tidying leaves as few cards as could join the cousins, or all if they're apart" (seed: u32) {
@@ -131,15 +157,13 @@ test "tidying leaves as few cards as could join the cousins, or all if they're a
     edit rng,
   )
   match smallest_by_trying(board.cousins, board.lost) {
-    some(smallest) => expect tidied(board).family()?.score() == smallest.cards
-    none => expect tidied(board) == board
+    some(smallest) => expect tidied(board, none).family()?.score() == smallest.cards
+    none => expect tidied(board, none) == board
   }
 }
 
-data Player { puzzle: Puzzle, board: Board, hinted: Set<Text> = Set() }
-
 // Has joined the cousins without some of the target's words, which is usually the long way round.
-fn Player.new(seed: Int, edit rng: random.Rng) -> Player {
+fn roundabout_player(seed: Int, edit rng: random.Rng) -> Player {
   puzzle = if seed % 5 == 0 { rare_puzzle(edit rng) } else { surprise(seed) }
   pool = words.all().filter(it => not puzzle.solution.tree.has(it) and rng.below(2) == 0)
   var board =
@@ -148,39 +172,23 @@ fn Player.new(seed: Int, edit rng: random.Rng) -> Player {
   Player { puzzle, board }
 }
 
-// Presses Tidy up for as long as it's offered, and returns the cards that went.
-fn Player.tidy(edit self) -> List<Word> {
-  under_way = tree_under_way(@puzzle, @board, @hinted)
-  spare = spare_cards(@board, under_way)
-  if spare.is_empty() { return [] }
-  @board = tidied(@board, under_way)
-  spare + @tidy()
-}
-
-fn Player.write_hint(edit self) -> Word? {
-  :write(next) = hint_for(@puzzle, @board) else return none
-  @hinted.add(next.answer.text)
-  @board.add(next.answer)
-  next.answer
-}
-
 test "from any cards, writing each hint and tidying whenever it's offered meets the target" {
   seed = each(0..40)
-  var rng = random.new(seed), player = Player(seed, edit rng)
-  _ = player.tidy()
+  var rng = random.new(seed), player = roundabout_player(seed, edit rng)
+  player.tidy_fully()
   var written = copy player.board.lost
   while player.write_hint() is some(word) {
     expect not written.has(word)
     written.push(word)
-    _ = player.tidy()
+    player.tidy_fully()
   }
 
-  expect player.board.family() is some(family) and family.score() <= player.puzzle.target()
+  expect player.score() is some(score) and score <= player.puzzle.target()
 }
 
 test "whatever else is written, a hinted word that's tidied away isn't hinted again" {
   seed = each(0..40)
-  var rng = random.new(seed), player = Player(seed, edit rng)
+  var rng = random.new(seed), player = roundabout_player(seed, edit rng)
   given = player.write_hint() else return
 
   // The player tries cards from a tree that does without the hint.
@@ -188,7 +196,7 @@ test "whatever else is written, a hinted word that's tidied away isn't hinted ag
   rival = smallest_family(player.puzzle.cousins(), others) else return
   tried = rival.lost_cards().filter(_ => rng.below(3) > 0)
   player.board = Board(player.board.cousins, lost: player.board.lost + tried)
-  _ = player.tidy()
+  player.tidy_fully()
   while player.write_hint() is some(word) { expect word != given }
 }
 
@@ -196,5 +204,6 @@ test "tidying keeps a spare card that's the only link to a tree that's under way
   puzzle = Puzzle.read("SAGE HARE SAND WINE")
   board = Board(puzzle.cousins(), lost: list("CAGE CARE CANE LANE LAND LINE PINE PINT"))
   goal = smallest_family(list("PINT HINT"), [])
-  expect spelled(spare_cards(board)) == "PINE PINT" and spare_cards(board, goal).is_empty()
+  expect spelled(tidying_for(puzzle, board, Set()).spare) == "PINE PINT"
+  expect tidied(board, goal) == board
 }
