@@ -3,7 +3,7 @@ import ./calendar
 import ./desk { CardForm, RecipeNote, Tally, Tools }
 import ./game
 import ./rules/album { Album }
-import ./saving
+import ./saving/saving
 import ./sharing { BrowserCopier, Copier, Sharing }
 import ./tin { Tin }
 import ./tree_page { TreePage }

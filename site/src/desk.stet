@@ -2,7 +2,7 @@
 import icons { Icon }
 import ./game
 import ./rules/recipes { number_of }
-import ./saving
+import ./saving/saving
 import ./verdict { Streak }
 import ./wording
 

@@ -16,7 +16,7 @@ import ./rules/recipes { recipe_for, recipes }
 import ./rules/streak { streak_on }
 import ./rules/tree { Tree }
 import ./rules/words { Word }
-import ./saving
+import ./saving/saving
 import ./wording
 
 pub data Notice { text: Text = "", is_mistake: Bool = false }
@@ -114,7 +114,7 @@ pub fn give_hint() {
   catch_up()
   hint = hint_for(@puzzle, @board)
   if hint is :write(clue) {
-    saving.make(:help(@board.cousins, Help { hinted: Set.of([clue.answer.text]) }))
+    saving.save(:help(@board.cousins, Help { hinted: Set.of([clue.answer.text]) }))
   }
 
   tell(Notice { text: wording.hinted(hint, @last_hint == hint) })
@@ -139,7 +139,7 @@ pub action show_answer(shown: Family) {
   }
 
   catch_up()
-  saving.make(:help(shown.cousins, Help { has_seen_answer: true }))
+  saving.save(:help(shown.cousins, Help { has_seen_answer: true }))
   @answer = shown
 }
 
@@ -183,7 +183,7 @@ fn play(next: Board, report: Str) -> ignorable Bool {
 // A tab that the browser had frozen may have missed another's moves, and only finds out here.
 fn save(next: Board, report: Str) -> ignorable Bool {
   calendar.look_at_clock()
-  if not saving.make(:move(@puzzle, @seen, next, calendar.today)) {
+  if not saving.save(:move(@puzzle, @seen, next, calendar.today)) {
     forget_moves()
     return refuse("Another tab has changed these cards. Have a look, and try again.")
   }

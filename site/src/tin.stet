@@ -10,7 +10,7 @@ import ./rules/keys
 import ./rules/puzzle { Puzzle, standing_of }
 import ./rules/recipes { recipes }
 import ./rules/surprise { surprise }
-import ./saving
+import ./saving/saving
 import ./verdict { Stamp, Streak }
 import ./wording
 

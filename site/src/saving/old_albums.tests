@@ -1,6 +1,6 @@
 // Albums that earlier releases saved. They're in `:local`, and the oldest have no marks.
 import test_tabs { BrowserTab, css, open_blank_tab, open_tab }
-import ./playing {
+import ../playing {
   alerts, copy_from, first_record, leaf_records, listed_leaves, marked_best, old_saved_text,
   store_album, store_old_album, streak, tally, throw_away_leaf, unreadable, write,
 }
