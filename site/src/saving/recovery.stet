@@ -13,9 +13,12 @@ pub fn put_off(take change: Change) { @backlog.changes.push(change) }
 
 task recover {
   // The browser only answers for a file once it has put the texts back.
-  _ = await Storage.get_file(stored.album_key)
+  answer = await Storage.get_file(stored.album_key)
   stored.move_old_album()
   save_backlog()
+
+  // If the second copy couldn't be read, it may still be the newer one.
+  if answer is not :failed(_) { stored.renew_second_copy() }
 }
 
 task warn_if_overdue {

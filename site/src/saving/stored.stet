@@ -59,6 +59,14 @@ pub fn end_recovery() {
   if @phase is :recovering { @phase = :sharing }
 }
 
+// Each write to `:unsent` is copied to where a crash can't take it, but that's cut short if the
+// page is left at once. Writing the same text again makes up for it.
+pub fn renew_second_copy() {
+  if @slot.is_unreadable { return }
+  text = Storage.get(:unsent, album_key) else return
+  _ = Storage.set_if_unchanged(:unsent, album_key, text, text)
+}
+
 // Returns false if it's a move on cards that another tab has changed.
 pub fn commit(change: Change) -> ignorable Bool {
   read_again()
