@@ -1,7 +1,7 @@
 import widgets/dialog
 import ./calendar
 import ./desk { CardForm, RecipeNote, Tally, Tools }
-import ./game
+import ./game/game
 import ./rules/album { Album }
 import ./saving/saving
 import ./sharing { BrowserCopier, Copier, Sharing }

@@ -1,6 +1,6 @@
 import ./drawing/layout { lay_out }
 import ./rules/advice { tidying_for }
-import ./rules/album { Album, Seen }
+import ./rules/album { Album, Snapshot }
 import ./rules/board { Board }
 import ./rules/daily { first_day }
 import ./rules/helpers { list, word }
@@ -11,7 +11,7 @@ import ./rules/words
 test "all that a move works out is done in time, with every everyday word on the board" {
   cousins = list(each("MALT BALL PALE", "MALT UGLY ENVY"))
   board = Board(cousins, lost: words.everyday())
-  clean = Seen { board: Board(cousins), is_played: false }
+  clean = Snapshot { board: Board(cousins), is_played: false }
 
   // MALT UGLY ENVY makes no puzzle, so this one stands in for it.
   puzzle = Puzzle.read("MALT BALL PALE")

@@ -1,6 +1,9 @@
 // The album's left page, where the player reads the recipe and writes the lost cards.
 import icons { Icon }
-import ./game
+import ./game/feedback
+import ./game/game
+import ./game/helping
+import ./game/moves
 import ./rules/recipes { number_of }
 import ./saving/saving
 import ./verdict { Streak }
@@ -30,7 +33,7 @@ pub view RecipeNote(on.browse) {
 pub view CardForm(edit typed: Text) {
   fn submit() {
     // The second half of a double click finds the field empty.
-    if not @typed.is_blank() and game.write_card(@typed) { @typed = "" }
+    if not @typed.is_blank() and moves.write_card(@typed) { @typed = "" }
     Window.focus("word")
   }
 
@@ -46,11 +49,11 @@ pub view CardForm(edit typed: Text) {
       aria-describedby="notice"
     />
     <button class="primary">"Paste it in"</button>
-    <p id="notice" role="status" class.mistake={game.notice.is_mistake}>
-      if game.notice.text.is_empty() {
+    <p id="notice" role="status" class.mistake={feedback.notice.is_mistake}>
+      if feedback.notice.text.is_empty() {
         "Type a word that’s one letter away from any card."
       } else {
-        {game.notice.text}
+        {feedback.notice.text}
       }
     </p>
     // On a phone, the form is the one part of the page that stays in view.
@@ -77,15 +80,17 @@ pub view Tally() {
 
 pub view Tools() {
   <div class="tools">
-    <button on.click={game.give_hint()}><Icon name={icons.lightbulb}/>"Hint"</button>
-    <button disabled={not game.can_undo} on.click={game.undo_move()}>
+    <button on.click={helping.give_hint()}><Icon name={icons.lightbulb}/>"Hint"</button>
+    <button disabled={not moves.can_undo} on.click={moves.undo_move()}>
       <Icon name={icons.undo_2}/>"Undo"
     </button>
-    <button disabled={game.board.lost.is_empty()} on.click={game.start_over()}>
+    <button disabled={game.board.lost.is_empty()} on.click={moves.start_over()}>
       <Icon name={icons.eraser}/>"Start over"
     </button>
     if game.best is some(best) and game.family?.score() != best.score() {
-      <button on.click={game.restore_best()}><Icon name={icons.bookmark}/>"Back to my best"</button>
+      <button on.click={moves.restore_best()}>
+        <Icon name={icons.bookmark}/>"Back to my best"
+      </button>
     }
   </div>
 }

@@ -1,7 +1,7 @@
 // Copies the player's best, to send to a friend.
 import browser { window }
 import icons { Icon }
-import ./game
+import ./game/game
 import ./wording
 
 // The clipboard is behind a port, so that a test can have it refuse.

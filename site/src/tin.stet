@@ -4,9 +4,10 @@ import router
 import time { Date }
 import widgets/dialog
 import ./calendar
-import ./game
+import ./game/game
 import ./rules/daily
 import ./rules/keys
+import ./rules/leaves { leaves_in }
 import ./rules/puzzle { Puzzle, standing_of }
 import ./rules/recipes { recipes }
 import ./rules/surprise { surprise }
@@ -77,12 +78,21 @@ view Dailies(on.open) {
 }
 
 view LooseLeaves(on.open) {
-  live leaves = game.leaves()
+  live leaves = leaves_in(saving.album, calendar.today)
 
   action throw_away(leaf: Text) {
     skip if running
 
-    if not await game.throw_away(leaf) { return }
+    if not await dialog.confirm(
+      wording.throw_away(leaf),
+      accept: "Throw it away",
+      decline: "Keep it",
+      is_destructive: true,
+    ) {
+      return
+    }
+
+    await saving.throw_away(leaf)
 
     // The button that had the focus has gone with its leaf.
     neighbor = @leaves.first_where(other => other > leaf) else @leaves.last()

@@ -3,7 +3,10 @@ import ./drawing/drawing { Drawing }
 import ./drawing/layout { Format }
 import ./drawing/stains { PageMarks }
 import ./frame { Frame }
-import ./game
+import ./game/feedback
+import ./game/game
+import ./game/helping
+import ./game/moves
 import ./rules/words { Word }
 import ./verdict { Stamp }
 import ./wording
@@ -23,7 +26,7 @@ task follow_window {
 }
 
 pub view TreePage(candidate: Word?) {
-  live is_mine = game.answer is none
+  live is_mine = feedback.answer is none
 
   <div class="tree-page">
     <PageMarks seed={game.board.cousins[0]}/>
@@ -32,11 +35,11 @@ pub view TreePage(candidate: Word?) {
       <Drawing
         label={if @is_mine { "Your family tree" } else { "A finished family tree" }}
         cousins={game.board.cousins}
-        trees={game.shown_trees}
+        trees={feedback.shown_trees}
         format={@format}
         linked_to={if @is_mine { candidate } else { none }}
         can_remove={@is_mine}
-        on.remove={game.remove_card(value)}
+        on.remove={moves.remove_card(value)}
       />
     </Frame>
     if @is_mine and game.board.lost.is_empty() {
@@ -50,15 +53,15 @@ pub view TreePage(candidate: Word?) {
 }
 
 view Caption() {
-  if game.answer is some(answer) {
+  if feedback.answer is some(answer) {
     <p>"One way to do it with {wording.lost_cards(answer.score())}"</p>
-    <button class="small" autofocus on.click={game.hide_answer()}>"Back to my tree"</button>
+    <button class="small" autofocus on.click={feedback.hide_answer()}>"Back to my tree"</button>
   } else {
     if game.rare_answer is some(rare) {
       <p>"With rarer words, {wording.lost_cards(rare.score())} would do."</p>
-      <button class="small" on.click={game.show_answer(rare)}>"Show me"</button>
+      <button class="small" on.click={helping.give_answer(rare)}>"Show me"</button>
     }
-    <button class="small" on.click={game.show_answer(game.puzzle.solution)}>
+    <button class="small" on.click={helping.give_answer(game.puzzle.solution)}>
       "Show the target’s tree"
     </button>
   }

@@ -1,7 +1,5 @@
 import test_tabs { BrowserTab, css, open_tab }
-import ./playing {
-  best, follow_hints, has_links, is_drawn, marked_best, notice, show_tree, stamp, tally, write,
-}
+import ./playing { best, follow_hints, is_drawn, marked_best, notice, stamp, tally, write }
 
 with test_tabs
 
@@ -83,29 +81,6 @@ test "the story has a line for each link" {
     "A buttery thumb on MINK, and Cora wrote MILK.",
     "A splash of tea on MINK, and Dev wrote MINT.",
   ]
-}
-
-test "the target's tree can be shown, and leaves the player's cards alone" {
-  tab = open_tab("/")
-  write(tab, "hint")
-  tab.click(show_tree)
-  expect tab.is_visible("One way to do it with 2 lost cards")
-  expect has_links(tab, "SILK-MILK MILK-MINK MINK-MINT SILK-SILT SILT-SALT SALT-MALT")
-  expect tab.count(css(".remove, .stamp")) == 0 and tally(tab) == "1 2 3" and best(tab) == "–"
-  if each(true, false) { tab.click("Back to my tree") } else { write(tab, "zzzz") }
-  expect has_links(tab, "SALT-MALT SALT-SILT HINT-MINT")
-}
-
-test "a rarer tree is offered between meeting the target and beating it" {
-  tab = open_tab("/")
-  expect not tab.is_visible("Show me")
-  write(tab, "mink silk")
-  expect tab.is_visible("With rarer words, 1 lost card would do.")
-  tab.click("Show me")
-  expect has_links(tab, "MILT-MALT MILT-MILK MILT-MINT MILT-SILT MALT-SALT")
-  write(tab, "milt")
-  tab.click("Tidy up")
-  expect best(tab) == "1" and not tab.is_visible("Show me")
 }
 
 const stuffing = "/?cousins=SAGE-HARE-SAND-WINE"

@@ -1,17 +1,26 @@
-// The sentences that depend on the state of the game.
+// The page's notices, questions and verdicts, and other words that are put together or used twice.
+// Labels, and sentences that belong to one place on the page, are in the views.
 import ./drawing/cousins { owner_of }
 import ./drawing/slips { Slip }
 import ./rules/advice { Hint, Tidying }
 import ./rules/board { Board, Refusal }
 import ./rules/family { Family }
 import ./rules/help { Help }
+import ./rules/keys
 import ./rules/puzzle { Problem, Puzzle, fewest_cousins, most_cousins }
 import ./rules/words { Word, distance, is_slip, word_size }
 
 pub const unsaved = "Your latest cards aren’t saved, and will be lost when you leave."
+pub const started_over = "A clean page. Undo brings the cards back."
+pub const best_restored = "Your best tree is back in the album."
+pub const undone = "Undone."
+pub const changed_elsewhere = "Another tab has changed these cards. Have a look, and try again."
+pub const give_up_today = "This gives up today’s streak. Look anyway?"
+
+pub fn throw_away(leaf: Str) -> Text { "Throw away {keys.spaced(leaf)}?" }
 
 // Such as "MALT, MILK and MINT".
-pub fn listed(found: [Word]) -> Text {
+fn listed(found: [Word]) -> Text {
   texts = found.map(word => word.text)
   if texts.size < 2 { return texts.join("") }
   "{texts[..texts.size - 1].join(", ")} and {texts[texts.size - 1]}"
@@ -63,6 +72,10 @@ pub fn added(word: Word, before: Board) -> Text {
 
   "{word.text} is one slip from {listed(neighbors)}.{joins}"
 }
+
+pub fn removed(word: Word) -> Text { "{word.text} is back in the tin." }
+
+pub fn tidied(spare: [Word]) -> Text { "Tidied away: {listed(spare)}." }
 
 pub fn hinted(hint: Hint, gives_answer: Bool) -> Text {
   match hint {

@@ -27,9 +27,9 @@ pub data Album {
 
 Album is Json
 
-// What a tab knows of its puzzle. The board alone won't do, since one that has no lost cards looks
+// What a tab shows of its puzzle. The board alone won't do, since one that has no lost cards looks
 // the same after it has been thrown away.
-pub data Seen { board: Board, is_played: Bool }
+pub data Snapshot { board: Board, is_played: Bool }
 
 pub fn Attempt.board(self, cousins: [Word]) -> Board {
   proved require cousins.size > 0 and has_no_repeats(cousins)
@@ -85,13 +85,19 @@ pub fn Album.take_help(edit self, cousins: [Word], more: Help) {
 // Records a move that's made on this date, from the board that the player could see to this one,
 // and keeps the day if the move has earned it. Returns false if that's no longer the board that's
 // saved, which means that another tab has played or thrown it away.
-pub fn Album.play(edit self, puzzle: Puzzle, seen: Seen, board: Board, today: Date) -> Bool {
+pub fn Album.play(
+  edit self,
+  puzzle: Puzzle,
+  snapshot: Snapshot,
+  board: Board,
+  today: Date,
+) -> Bool {
   require today >= daily.first_day
   spec key = puzzle.key()
   spec help = old @help_on(board.cousins)
 
   // A move is only recorded if the player had all of the saved cards in front of them.
-  claim result == is_latest(seen, old self, key, board.cousins)
+  claim result == is_latest(snapshot, old self, key, board.cousins)
   claim if result { is_recorded(board, old @attempt(key), @attempt(key)) }
   claim if result { is_marked(board, help, old @attempt(key), @attempt(key)) }
   claim if not result { identical(self, old self) }
@@ -118,8 +124,8 @@ pub fn Album.play(edit self, puzzle: Puzzle, seen: Seen, board: Board, today: Da
   }
 
   played = puzzle.key()
-  if @attempt(played).board(board.cousins) != seen.board { return false }
-  if seen.is_played and not @attempts.has(played) { return false }
+  if @attempt(played).board(board.cousins) != snapshot.board { return false }
+  if snapshot.is_played and not @attempts.has(played) { return false }
   taken = @help_on(board.cousins)
   @attempts.get_or_insert(played, Attempt {}).record(board, taken)
   if played == daily.key_for(today)
@@ -184,11 +190,11 @@ pub fn Album.is_day_at_stake(self, cousins: [Word], today: Date) -> Bool {
 }
 
 // The tab has the cards that are saved, and hasn't missed their being thrown away.
-spec fn is_latest(seen: Seen, album: Album, key: Str, cousins: [Word]) -> Bool {
+spec fn is_latest(snapshot: Snapshot, album: Album, key: Str, cousins: [Word]) -> Bool {
   require cousins.size > 0 and has_no_repeats(cousins)
 
-  album.attempt(key).board(cousins) == seen.board
-    and (album.attempts.has(key) or not seen.is_played)
+  album.attempt(key).board(cousins) == snapshot.board
+    and (album.attempts.has(key) or not snapshot.is_played)
 }
 
 // The board in play is read back after every move, so it has to come back the same. The best is the

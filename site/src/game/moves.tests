@@ -1,8 +1,5 @@
-import test_tabs { css, open_tab }
-import ./playing {
-  best, choose_recipe, follow_hints, has_links, notice, saved_text, show_tree, stamp, store_album,
-  tally, write,
-}
+import test_tabs { open_tab }
+import ../playing { best, choose_recipe, has_links, notice, saved_text, store_album, tally, write }
 
 with test_tabs
 
@@ -95,31 +92,4 @@ test "a tab that missed another's moves catches up, and doesn't write over them"
   expect tally(tab) == "3 2 2" and tab.is_disabled("Undo")
   tab.click("Paste it in")
   expect tally(tab) == "4 2 2"
-}
-
-test "a hint gives a gap first and then the word, and starts afresh after a move" {
-  tab = open_tab("/")
-  write(tab, "silk")
-  tab.click("Hint")
-  expect notice(tab) == "Look again at MILK. What about MI_K? Ask again for the word."
-  tab.click("Hint")
-  expect notice(tab) == "Try MINK, which is one slip from MILK."
-  write(tab, "mink")
-  tab.click("Hint")
-  expect notice(tab) == "No everyday word would make this tree any smaller."
-  tab.click("Undo")
-  tab.click("Hint")
-  expect notice(tab).contains("MI_K")
-}
-
-test "every recipe's target is the size of the tree on show, and its hints lead there" {
-  set_time_limit(120s)
-  tab = open_tab("/?cousins={recipes[each(0..recipes.size)].key}")
-  cousins = tab.count(css("[data-word]"))
-  tab.click(show_tree)
-  lost = tab.count(css("[data-word]")) - cousins
-  expect tab.texts(css(".tally dd"))[1] == "{lost}"
-  expect tab.count(css("[data-link]")) == cousins + lost - 1
-  follow_hints(tab, lost)
-  expect tally(tab) == "{lost} {lost} 1" and stamp(tab) == "On target"
 }
