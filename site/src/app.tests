@@ -1,5 +1,5 @@
 import test_tabs { css, open_tab }
-import ./playing { has_links, notice, saved_text, show_tree, tally, write }
+import ./playing { has_links, notice, saved_text, show_tree, stamp, tally, title, write }
 
 with test_tabs
 
@@ -19,6 +19,19 @@ test "two cards join the cousins, and the top one fills the gap in the recipe" {
   write(tab, "Silk")
   expect has_links(tab, "SILK-MILK MILK-MINK MINK-MINT SILK-SILT SILT-SALT SALT-MALT")
   expect tally(tab) == "2 2 1" and tab.texts(css(".recipe strong")) == ["SILK"]
+}
+
+test "the README's example goes as it says" {
+  tab = open_tab("/")
+  expect title(tab) == "1. Sunday Loaf" and tally(tab) == "0 2 3"
+  write(tab, "MINK")
+  expect notice(tab) == "MINK is one slip from MILK and MINT. That joins 2 branches!"
+  write(tab, "SILK")
+  expect notice(tab) == "SILK is one slip from MILK and SILT. The family is whole!"
+  expect stamp(tab) == "On target"
+  tab.click("Start over")
+  write(tab, "MILT")
+  expect stamp(tab) == "Target beaten"
 }
 
 test "a shared card counts once, and makes no loop" {
